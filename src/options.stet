@@ -1,0 +1,16 @@
+// A distance in the caller's units. The range keeps its square, and any ratio of two, finite.
+pub type Length = F64 where 1e-9 <= it <= 1e12
+
+pub type Width = F64 where 0.0 <= it <= 1e12
+
+// Every length is in the same units as the samples. The defaults suit CSS pixels.
+pub data Options {
+  // The ink's width at no pressure and at full pressure.
+  min_width: Width = 1.0,
+  max_width: Width = 4.0,
+} where min_width <= max_width
+
+pub fn Options.width_at(self, pressure: F64) -> F64 {
+  // Rounding could take the sum just past either end.
+  (@min_width + (@max_width - @min_width) * pressure).clamp(@min_width, @max_width)
+}
