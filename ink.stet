@@ -1,11 +1,13 @@
 // Turns shaky pen samples into steady ink.
 //
-// Make a Stroke when the pen goes down, `add` samples as they arrive, and `finish` when it lifts.
+// Make a Stroke when the pen goes down, `add` samples as they arrive, draw a `preview` on each
+// frame, and `finish` when the pen lifts.
 
 pub module
 
 import ./src/options
 import ./src/pen
+import ./src/tracer { Tracer }
 
 pub type Options = options.Options
 pub type Length = options.Length
@@ -15,16 +17,23 @@ pub type Point = pen.Point
 pub type BadSample = pen.BadSample
 pub type Flaw = pen.Flaw
 
+// What to draw after the settled points, for one frame only.
+pub data Preview {
+  // The provisional ink, which carries on from the last settled point.
+  tail: List<Point>,
+}
+
 // One stroke, from pen down to pen up.
 pub type Stroke {
   options: Options,
   samples: List<Sample>,
+  tracer: Tracer,
   // Every point that `add` has returned so far, in order.
   pub readonly settled: List<Point>,
 }
 
 pub fn Stroke.new(options: Options = Options {}) -> Stroke {
-  Stroke { options, samples: [], settled: [] }
+  Stroke { options, samples: [], tracer: Tracer.new(options), settled: [] }
 }
 
 // Adds a batch of samples, and returns the points that have newly settled. If any sample is bad,
@@ -38,11 +47,15 @@ pub fn Stroke.add(edit self, batch: [Sample]) -> List<Point> fails BadSample {
   already_settled = @settled.size
   for sample in batch {
     @samples.push(sample)
-    @settled.push(Point { x: sample.x, y: sample.y, width: @options.width_at(sample.pressure) })
+    @settled.append(@tracer.follow(sample))
   }
 
   copy @settled[already_settled..]
 }
 
-// Returns the whole stroke as it was drawn.
-pub fn Stroke.finish(self) -> List<Point> { @settled }
+// Returns what to draw for this frame.
+pub fn Stroke.preview(self) -> Preview { Preview { tail: @tracer.remainder() } }
+
+// Returns the whole stroke as it was drawn: the settled points, and then the rest of the way to the
+// last sample.
+pub fn Stroke.finish(self) -> List<Point> { @settled + @tracer.remainder() }

@@ -8,9 +8,12 @@ pub data Options {
   // The ink's width at no pressure and at full pressure.
   min_width: Width = 1.0,
   max_width: Width = 4.0,
+  // How far around each point a slow stroke is averaged. Wobbles smaller than this fade, and so do
+  // details, so lower it for tiny writing.
+  smoothing: Length = 12.0,
 } where min_width <= max_width
 
 pub fn Options.width_at(self, pressure: F64) -> F64 {
-  // Rounding could take the sum just past either end.
+  // Rounding, here or in smoothing the pressure, could take the sum just past either end.
   (@min_width + (@max_width - @min_width) * pressure).clamp(@min_width, @max_width)
 }

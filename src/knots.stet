@@ -1,0 +1,42 @@
+// The pen's path as a chain of knots. A knot is a sample that's far enough from the last knot to
+// say something new.
+
+import ./pen { Position }
+
+// An arm gives up after this many knots, so that a pen that trembles on one spot costs a bounded
+// amount of work for each sample.
+pub const max_arm_knots = 64
+
+pub data Knot {
+  position: Position,
+  pressure: F64,
+  time: Duration,
+  // The length of the path from the start of the stroke.
+  along: F64,
+  // The ink passes exactly through a pinned knot, and isn't smoothed across it.
+  is_pinned: Bool,
+}
+
+pub table Way | step: Int {
+  back        | -1
+  ahead       | 1
+}
+
+pub fn Knot.distance_to(self, other: Knot) -> F64 { (other.position - @position).length() }
+
+// An arm is the path on one side of a knot, out to a given straight distance. This returns the
+// index of its far end, which is nearer if it meets a pin or runs out of knots.
+pub fn arm_end(knots: [Knot], from: Size, way: Way, length: F64) -> Size {
+  require from < knots.size
+
+  var end: Size = from
+  for _ in 0..max_arm_knots {
+    next = end + way.step
+    if not (0 <= next < knots.size) { break }
+    end = next
+    offset = knots[end].position - knots[from].position
+    if knots[end].is_pinned or offset.length_squared() >= length * length { break }
+  }
+
+  end
+}

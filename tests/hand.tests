@@ -1,0 +1,99 @@
+// A simulated hand, and ways to measure what it drew.
+import ink { Options, Point, Sample, Stroke }
+import math { tau }
+import random
+import vectors { Vec2, vec2 }
+
+pub type Spot = Vec2<F64>
+
+// A sample of medium pressure.
+pub fn sample_at(spot: Spot, time: Duration) -> Sample {
+  Sample { x: spot.x, y: spot.y, pressure: 0.5, time }
+}
+
+// Follows straight lines through the given places, at a speed in units a second. There's a sample
+// exactly at each place.
+pub fn through(places: [(F64, F64)], speed: F64, interval: Duration = 8ms) -> List<Sample> {
+  spots = places.map(((x, y)) => vec2(x, y))
+  var samples: List<Sample> = [sample_at(spots[0], 0s)]
+  for leg in 1..spots.size {
+    length = (spots[leg] - spots[leg - 1]).length()
+    steps = (length / speed / interval.float_seconds()).ceil().to_int() else panic("too long")
+    for step in 1..=steps {
+      spot = spots[leg].mix(spots[leg - 1], F64(steps - step) / F64(steps))
+      samples.push(sample_at(spot, interval * samples.size))
+    }
+  }
+
+  samples
+}
+
+// Goes around the origin, starting on the x axis. Negative turns go the other way.
+pub fn around(radius: F64, turns: F64, steps: Int, interval: Duration = 8ms) -> List<Sample> {
+  List.filled_by(steps + 1, step => {
+    angle = tau * turns * F64(step) / F64(steps)
+    sample_at(vec2(angle.cos(), angle.sin()) * radius, interval * step)
+  })
+}
+
+// Moves each sample by up to `amount` along each axis.
+pub fn shaken(samples: [Sample], amount: F64, seed: Int = 1) -> List<Sample> {
+  var rng = random.new(seed)
+  samples.map(sample => Sample {
+    ..sample,
+    x: sample.x + amount * (2.0 * rng.float() - 1.0),
+    y: sample.y + amount * (2.0 * rng.float() - 1.0),
+  })
+}
+
+// One step of a generated scribble. Its size runs from a tremble to a leap.
+pub data Move { x: i8, y: i8, size: MoveSize, pressure: u8, wait: u8 }
+
+pub table MoveSize | scale: F64 {
+  tremble          | 0.01
+  write            | 0.05
+  sweep            | 0.5
+  leap             | 1e6
+}
+
+// Makes the moves several times over, so that even a short list gives ink that settles.
+pub fn scribble(moves: [Move]) -> List<Sample> {
+  var samples = List<Sample>(), spot = vec2(0.0, 0.0), time = 0s
+  for _ in 0..5 {
+    for move in moves {
+      spot += vec2(F64(move.x), F64(move.y)) * move.size.scale
+      time += 1ms * Int(move.wait)
+      samples.push(Sample { x: spot.x, y: spot.y, pressure: F64(move.pressure) / 255.0, time })
+    }
+  }
+
+  samples
+}
+
+pub fn stroke_of(samples: [Sample], options: Options = Options {}) -> Stroke {
+  var stroke = Stroke.new(options)
+  _ = stroke.add(samples)
+  stroke
+}
+
+pub fn ink_of(samples: [Sample], options: Options = Options {}) -> List<Point> {
+  stroke_of(samples, options).finish()
+}
+
+pub fn largest(numbers: [F64]) -> F64 {
+  expect numbers.all(number => number.is_finite())
+  numbers.max_by(number => number) else panic("nothing was measured")
+}
+
+// The distance to the nearest place on the lines that join the spots.
+pub fn distance_to_path(spot: Spot, path: [Spot]) -> F64 {
+  var nearest = (spot - path[0]).length()
+  for at in 1..path.size {
+    leg = path[at] - path[at - 1]
+    if leg.length_squared() == 0.0 { continue }
+    fraction = ((spot - path[at - 1]).dot(leg) / leg.length_squared()).clamp(0.0, 1.0)
+    nearest = min(nearest, (spot - path[at - 1] - leg * fraction).length())
+  }
+
+  nearest
+}

@@ -1,0 +1,49 @@
+// The rules that hold for any stroke at all.
+import ink { Point, Stroke }
+import ./hand { Move, distance_to_path, ink_of, scribble, shaken, stroke_of, through }
+
+test "batching and frames change nothing" (moves: List<Move>, sizes: List<u8>) {
+  samples = scribble(moves)
+  var stroke = Stroke.new(), returned = List<Point>(), done = 0
+  for size in sizes {
+    batch = samples[done..].first_items(Int(size) % 9)
+    returned.append(stroke.add(batch))
+    done += batch.size
+    _ = stroke.preview()
+  }
+
+  returned.append(stroke.add(samples[done..]))
+  whole = stroke_of(samples)
+  expect returned == whole.settled and stroke.settled == whole.settled
+  expect stroke.finish() == whole.finish()
+  expect stroke.finish()[..returned.size] == returned
+}
+
+test "the ink starts and ends at the pen, and stays near its path" (moves: List<Move>) {
+  samples = scribble(moves)
+  points = ink_of(samples)
+  expect points.first()?.position() == samples.first()?.position()
+  expect points.last()?.position() == samples.last()?.position()
+
+  path = samples.map(sample => sample.position())
+  for point in points {
+    expect 1.0 <= point.width <= 4.0
+    expect distance_to_path(point.position(), path) <= 6.0
+  }
+}
+
+test "the tail reaches the pen, and the settled ink keeps up" {
+  var stroke = Stroke.new()
+  for sample in shaken(through([(0.0, 0.0), (600.0, 0.0)], 200.0), 0.5) {
+    _ = stroke.add([sample])
+    tail = stroke.preview().tail
+    expect tail.last()?.position() == sample.position()
+    expect sample.x - tail[0].x < 32.0
+    expect stroke.finish() == stroke.settled + tail
+  }
+}
+
+test "a pen that trembles on one spot doesn't grow the tail without end" {
+  samples = shaken(through([(0.0, 0.0), (1.0, 0.0)], 0.05), 2.0)
+  expect samples.size > 2000 and stroke_of(samples).preview().tail.size < 400
+}

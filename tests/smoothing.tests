@@ -1,0 +1,56 @@
+import ink { Options, Point, Sample }
+import math { tau }
+import vectors { vec2 }
+import ./hand { around, ink_of, largest, sample_at, shaken, through }
+
+// How far the middle of a stroke strays from the x axis.
+fn wobble(points: [Point]) -> F64 {
+  largest(points.filter(point => 30.0 < point.x < 270.0).map(point => point.y.abs()))
+}
+
+// A line along the x axis, with a wave of height 1 every 10 units.
+fn wavy_line(speed: F64, interval: Duration) -> List<Sample> {
+  through([(0.0, 0.0), (300.0, 0.0)], speed, interval)
+    .map(sample => Sample { ..sample, y: (tau * sample.x / 10.0).sin() })
+}
+
+test "the same wave is smoothed more when it's drawn slowly" {
+  expect wobble(ink_of(wavy_line(40.0, 25ms))) < 0.1
+  expect 0.2 < wobble(ink_of(wavy_line(250.0, 4ms))) < 0.6
+  expect wobble(ink_of(wavy_line(2000.0, 500us))) > 0.85
+}
+
+test "a slow line is steadied at any report rate" {
+  samples = through([(0.0, 0.0), (300.0, 0.0)], 60.0, each(1ms, 4ms, 8ms, 16ms))
+  expect wobble(ink_of(shaken(samples, 1.0))) < 0.6
+}
+
+test "a creeping mouse's staircase becomes a slope" {
+  samples = List.filled_by(200, x => sample_at(vec2(F64(x), F64(x / 4)), 200ms * x))
+  middle = ink_of(samples).filter(point => 20.0 < point.x < 180.0)
+  expect largest(middle.map(point => (point.y - (point.x - 1.5) / 4.0).abs())) < 0.05
+}
+
+test "a smaller radius smooths less" {
+  expect wobble(ink_of(wavy_line(40.0, 25ms), Options { smoothing: 2.0 })) > 0.8
+}
+
+test "a slow circle keeps its size" {
+  points = ink_of(around(40.0, 1.0, 400))
+  expect largest(points.map(point => (point.position().length() - 40.0).abs())) < 0.25
+}
+
+test "flickering pressure gives an even width" {
+  var samples = through([(0.0, 0.0), (300.0, 0.0)], 150.0)
+  for at, edit sample in samples {
+    sample.pressure = if at % 2 == 0 { 0.3 } else { 0.7 }
+  }
+
+  middle = ink_of(samples).filter(point => 30.0 < point.x < 270.0)
+  expect largest(middle.map(point => (point.width - 2.5).abs())) < 0.1
+}
+
+test "a tap leaves a dot as wide as its hardest press" {
+  samples = [0.1, 1.0, 0.1].map(pressure => Sample { x: 5.0, y: 6.0, pressure, time: 0s })
+  expect ink_of(samples) == [Point { x: 5.0, y: 6.0, width: 4.0 }]
+}
