@@ -43,3 +43,9 @@ pub fn Sample.flaw(self, previous: Sample?) -> Flaw? {
   if previous is some(before) and @time < before.time { return :time_went_backward }
   none
 }
+
+// Shortens an offset to the limit if it's longer, keeping its direction.
+pub fn no_longer_than(offset: Position, limit: F64) -> Position {
+  length = offset.length()
+  if length > limit { offset * (limit / length) } else { offset }
+}

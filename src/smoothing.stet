@@ -2,13 +2,17 @@
 // back, so the ink doesn't lag, and it looks less far as the pen speeds up.
 
 import ./knots { Knot, arm_end }
-import ./pen { Position }
+import ./pen { Position, no_longer_than }
 
 // Smoothing is halved when the pen covers one smoothing radius in this time.
 const brisk_time = 40ms
 
 // The path is read at this many evenly spaced places on each side of the knot.
 const readings = 16
+
+// No knot moves further than this part of the smoothing radius, so that a detail which wasn't
+// recognized as a corner can't be wiped out.
+const max_shift = 0.25
 
 data Reading { position: Position, pressure: F64 }
 
@@ -34,7 +38,7 @@ pub fn smoothed(knots: [Knot], at: Size, radius: F64) -> Knot {
 
   Knot {
     ..knot,
-    position: knot.position + shift / total,
+    position: knot.position + no_longer_than(shift / total, max_shift * radius),
     pressure: knot.pressure + pressure_shift / total,
   }
 }

@@ -1,6 +1,7 @@
 // Turns samples into ink, one sample at a time. It holds back each point until no later sample
 // could change it, and keeps only the last stretch of the path, so it's cheap to copy.
 
+import ./corners
 import ./knots { Knot, arm_end, max_arm_knots }
 import ./options { Options }
 import ./pen { Point, Sample }
@@ -12,6 +13,8 @@ const knot_spacing = 1.0 / 12.0
 pub type Tracer {
   options: Options,
   knots: List<Knot> = [],
+  // The knots before this index have been pinned if they're corners.
+  judged: Size = 0,
   // The knots before this index have been turned into ink.
   inked: Size = 0,
   // The latest sample, if it was too close to the last knot to become one.
@@ -31,7 +34,8 @@ pub fn Tracer.follow(edit self, sample: Sample) -> List<Point> {
   }
 
   @add_knot(sample)
-  points = @ink_ready_knots(is_lifted: false)
+  @pin_corners(known: @knots.size - 1)  // The last knot's pressure can still change.
+  points = @ink_judged_knots()
   @forget_old_knots()
   points
 }
@@ -49,7 +53,8 @@ fn Tracer.lift(edit self) -> List<Point> {
 
   edit end = @knots.last() else return []
   end.is_pinned = true
-  @ink_ready_knots(is_lifted: true)
+  @pin_corners(known: @knots.size)
+  @ink_judged_knots()
 }
 
 fn Tracer.add_knot(edit self, sample: Sample) {
@@ -60,11 +65,21 @@ fn Tracer.add_knot(edit self, sample: Sample) {
   @stray = none
 }
 
-fn Tracer.ink_ready_knots(edit self, is_lifted: Bool) -> List<Point> {
-  // While the pen is down, the last knot's pressure can still change.
-  known = if is_lifted { @knots.size } else { @knots.size - 1 }
+// Whether the knot and its whole arm ahead come before the index `limit`.
+fn Tracer.has_arm_before(self, at: Size, limit: Int) -> Bool {
+  at < limit and arm_end(@knots, at, :ahead, @options.smoothing) < limit
+}
+
+fn Tracer.pin_corners(edit self, known: Int) {
+  while @has_arm_before(@judged, known) {
+    if corners.is_corner(@knots, @judged, @options.smoothing) { @knots[@judged].is_pinned = true }
+    @judged += 1
+  }
+}
+
+fn Tracer.ink_judged_knots(edit self) -> List<Point> {
   var points = List<Point>()
-  while @inked < known and arm_end(@knots, @inked, :ahead, @options.smoothing) < known {
+  while @has_arm_before(@inked, @judged) {
     knot = smoothing.smoothed(@knots, @inked, @options.smoothing)
     width = @options.width_at(knot.pressure)
     points.push(Point { x: knot.position.x, y: knot.position.y, width })
@@ -77,6 +92,8 @@ fn Tracer.ink_ready_knots(edit self, is_lifted: Bool) -> List<Point> {
 // Drops the knots that no arm can reach any more, many at a time.
 fn Tracer.forget_old_knots(edit self) {
   if @inked < 2 * max_arm_knots { return }
-  @knots.remove_range(0, @inked - max_arm_knots)
-  @inked = max_arm_knots
+  forgotten = @inked - max_arm_knots
+  @knots.remove_range(0, forgotten)
+  @inked -= forgotten
+  @judged -= forgotten
 }

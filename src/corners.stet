@@ -1,0 +1,58 @@
+// Tells a corner that the hand meant from a wobble or a tight curve.
+
+import ./knots { Knot, arm_end }
+import ./pen { Position }
+
+// A wobble on a curve often looks like a gentler corner than this.
+const min_degrees = 65.0
+
+// Small writing turns again before a whole arm ends, so it's judged by shorter arms. Those are
+// noisier, so they have to show more of a turn.
+const min_degrees_when_small = 90.0
+
+// A corner turns about as far between half-length arms as between whole ones, while a curve turns
+// half as far.
+const min_sharpness = 0.8
+
+// Whether the knot is the point of a sharp corner, judging by the path within `radius` of it.
+// Earlier corners have to be pinned already.
+pub fn is_corner(knots: [Knot], at: Size, radius: F64) -> Bool {
+  require at < knots.size
+
+  slack = radius / 12.0
+  turns_sharply(knots, at, radius, min_degrees, slack)
+    or turns_sharply(knots, at, radius / 2.0, min_degrees_when_small, slack)
+}
+
+fn turns_sharply(knots: [Knot], at: Size, arm_length: F64, degrees: F64, slack: F64) -> Bool {
+  wide = Bend.of(knots, at, arm_length) else return false
+  if wide.turn() < degrees.to_radians() { return false }
+  close = Bend.of(knots, at, arm_length / 2.0) else return false
+  close.turn() >= min_sharpness * wide.turn() and wide.has_apex(knots, at, slack)
+}
+
+// The two arms of a knot: the indexes of their ends, and the pen's direction along each.
+data Bend { first: Size, last: Size, arriving: Position, leaving: Position }
+
+// Returns none if an arm is cut too short for its direction to be more than noise.
+fn Bend.of(knots: [Knot], at: Size, length: F64) -> Bend? {
+  first = arm_end(knots, at, :back, length)
+  last = arm_end(knots, at, :ahead, length)
+  arriving = knots[at].position - knots[first].position
+  leaving = knots[last].position - knots[at].position
+  if min(arriving.length(), leaving.length()) < length / 2.0 { return none }
+  Bend { first, last, arriving: try arriving.normalize(), leaving: try leaving.normalize() }
+}
+
+fn Bend.turn(self) -> F64 {
+  @arriving.cross(@leaving).abs().atan2(@arriving.dot(@leaving))
+}
+
+// Whether the knot is the one that sticks out furthest. Two neighbors can each find that the other
+// sticks out a little further, so the slack lets the later one win.
+fn Bend.has_apex(self, knots: [Knot], at: Size, slack: F64) -> Bool {
+  outward = (@arriving - @leaving).normalize_or_zero()
+  apex = knots[at].position
+  knots[@first..at].all(knot => (knot.position - apex).dot(outward) <= slack)
+    and knots[at + 1..=@last].all(knot => (knot.position - apex).dot(outward) <= 0.0)
+}
