@@ -2,6 +2,7 @@
 // could change it, and keeps only the last stretch of the path, so it's cheap to copy.
 
 import ./corners
+import ./curve { Curve }
 import ./knots { Knot, arm_end, max_arm_knots }
 import ./options { Options }
 import ./pen { Point, Sample }
@@ -15,10 +16,11 @@ pub type Tracer {
   knots: List<Knot> = [],
   // The knots before this index have been pinned if they're corners.
   judged: Size = 0,
-  // The knots before this index have been turned into ink.
+  // The knots before this index have been smoothed and given to the curve.
   inked: Size = 0,
   // The latest sample, if it was too close to the last knot to become one.
   stray: Sample? = none,
+  curve: Curve = Curve.new(),
 }
 
 pub fn Tracer.new(options: Options) -> Tracer { Tracer { options } }
@@ -81,8 +83,7 @@ fn Tracer.ink_judged_knots(edit self) -> List<Point> {
   var points = List<Point>()
   while @has_arm_before(@inked, @judged) {
     knot = smoothing.smoothed(@knots, @inked, @options.smoothing)
-    width = @options.width_at(knot.pressure)
-    points.push(Point { x: knot.position.x, y: knot.position.y, width })
+    @curve.extend(knot, @options, edit points)
     @inked += 1
   }
 
