@@ -7,11 +7,13 @@ pub module
 
 import ./src/options
 import ./src/pen
+import ./src/prediction
 import ./src/tracer { Tracer }
 
 pub type Options = options.Options
 pub type Length = options.Length
 pub type Width = options.Width
+pub type Delay = options.Delay
 pub type Sample = pen.Sample
 pub type Point = pen.Point
 pub type BadSample = pen.BadSample
@@ -21,6 +23,8 @@ pub type Flaw = pen.Flaw
 pub data Preview {
   // The provisional ink, which carries on from the last settled point.
   tail: List<Point>,
+  // How many points at the end of the tail are a guess at where the pen is going.
+  predicted: Size,
 }
 
 // One stroke, from pen down to pen up.
@@ -53,8 +57,15 @@ pub fn Stroke.add(edit self, batch: [Sample]) -> List<Point> fails BadSample {
   copy @settled[already_settled..]
 }
 
-// Returns what to draw for this frame.
-pub fn Stroke.preview(self) -> Preview { Preview { tail: @tracer.remainder() } }
+// Returns what to draw for this frame. `now` is on the samples' clock, and may be a little behind
+// the last of them.
+pub fn Stroke.preview(self, now: Duration) -> Preview {
+  drawn = @tracer.remainder()
+  end = drawn.last() else return Preview { tail: [], predicted: 0 }
+  tip = prediction.tip(@samples, now, @options)
+    .map(ahead => Point { ..end, x: ahead.x, y: ahead.y })
+  Preview { tail: drawn + tip, predicted: tip.size }
+}
 
 // Returns the whole stroke as it was drawn: the settled points, and then the rest of the way to the
 // last sample.

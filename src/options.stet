@@ -3,6 +3,8 @@ pub type Length = F64 where 1e-9 <= it <= 1e12
 
 pub type Width = F64 where 0.0 <= it <= 1e12
 
+pub type Delay = Duration where it >= 0s
+
 // Every length is in the same units as the samples. The defaults suit CSS pixels.
 pub data Options {
   // The ink's width at no pressure and at full pressure.
@@ -11,6 +13,11 @@ pub data Options {
   // How far around each point a slow stroke is averaged. Wobbles smaller than this fade, and so do
   // details, so lower it for tiny writing.
   smoothing: Length = 12.0,
+  // How far past the last sample the tip looks. At 0s there's no tip.
+  prediction: Delay = 16ms,
+  max_tip_length: Length = 24.0,
+  // A pen that moves no further than this counts as still.
+  still_radius: Length = 4.0,
 } where min_width <= max_width
 
 pub fn Options.width_at(self, pressure: F64) -> F64 {

@@ -9,7 +9,7 @@ test "batching and frames change nothing" (moves: List<Move>, sizes: List<u8>) {
     batch = samples[done..].first_items(Int(size) % 9)
     returned.append(stroke.add(batch))
     done += batch.size
-    _ = stroke.preview()
+    _ = stroke.preview(batch.last()?.time else 1h)
   }
 
   returned.append(stroke.add(samples[done..]))
@@ -36,7 +36,8 @@ test "the tail reaches the pen, and the settled ink keeps up" {
   var stroke = Stroke.new()
   for sample in shaken(through([(0.0, 0.0), (600.0, 0.0)], 200.0), 0.5) {
     _ = stroke.add([sample])
-    tail = stroke.preview().tail
+    preview = stroke.preview(sample.time)
+    tail = preview.tail[..preview.tail.size - preview.predicted]
     expect tail.last()?.position() == sample.position()
     expect sample.x - tail[0].x < 32.0
     expect stroke.finish() == stroke.settled + tail
@@ -45,5 +46,5 @@ test "the tail reaches the pen, and the settled ink keeps up" {
 
 test "a pen that trembles on one spot doesn't grow the tail without end" {
   samples = shaken(through([(0.0, 0.0), (1.0, 0.0)], 0.05), 2.0)
-  expect samples.size > 2000 and stroke_of(samples).preview().tail.size < 400
+  expect samples.size > 2000 and stroke_of(samples).preview(1h).tail.size < 400
 }

@@ -1,0 +1,63 @@
+import ink { Options, Point, Sample, Stroke }
+import vectors { vec2 }
+import ./hand { Move, Spot, around, sample_at, scribble, shaken, stroke_of, through }
+
+// The predicted points, a given time after the last sample.
+fn tip_after(samples: [Sample], wait: Duration = 0s, options: Options = Options {}) -> List<Point> {
+  preview = stroke_of(samples, options).preview(samples[samples.size - 1].time + wait)
+  copy preview.tail.last_items(preview.predicted)
+}
+
+fn tip_end(samples: [Sample], options: Options = Options {}) -> Spot {
+  tip_after(samples, 0s, options).last()?.position() else panic("there's no tip")
+}
+
+fn line_at(speed: F64) -> List<Sample> { through([(0.0, 0.0), (200.0, 0.0)], speed) }
+
+test "a steady pen's tip is where the pen will be" {
+  expect (tip_end(line_at(500.0)) - vec2(208.0, 0.0)).length() < 1e-6
+  expect (tip_end(line_at(500.0), Options { prediction: 32ms }) - vec2(216.0, 0.0)).length() < 1e-6
+}
+
+test "the tip follows a curve" {
+  samples = around(60.0, each(1.0, -1.0), 60)
+  expect (tip_end(samples[..=40]) - samples[42].position()).length() < 0.5
+}
+
+test "a very fast pen's tip is cut short" {
+  expect (tip_end(line_at(5000.0)) - vec2(224.0, 0.0)).length() < 1e-6
+}
+
+test "a braking pen's tip barely passes where it stops" {
+  samples = List.filled_by(21, at => sample_at(vec2(-0.4 * F64((20 - at).pow(2)), 0.0), 8ms * at))
+  expect tip_after(samples[..each(1..=21)]).all(point => point.x < 0.5)
+}
+
+test "there's no tip just after the pen doubles back" {
+  expect tip_after(through([(0.0, 0.0), (200.0, 0.0), (198.0, 0.0)], 1000.0)).is_empty()
+}
+
+test "the tip goes away when the reports stop" {
+  expect not tip_after(line_at(500.0), each(-5ms, 50ms)).is_empty()
+  expect tip_after(line_at(500.0), 51ms).is_empty()
+}
+
+test "a trembling pen has no tip" {
+  expect tip_after(shaken(line_at(20.0)[..100], 1.0, seed: each(0..20))).is_empty()
+}
+
+test "there's no tip without a speed to go by, or if it's turned off" {
+  expect Stroke.new().preview(0s).tail.is_empty()
+  expect tip_after(line_at(500.0).map(sample => Sample { ..sample, time: 1s })).is_empty()
+  expect tip_after(line_at(500.0), 0s, Options { prediction: 0s }).is_empty()
+}
+
+test "any tip is short, and none of it is in the finished stroke" (moves: List<Move>) {
+  samples = scribble(moves)
+  last = samples.last() else return
+  stroke = stroke_of(samples)
+  preview = stroke.preview(last.time)
+  drawn = preview.tail.size - preview.predicted
+  expect stroke.finish() == stroke.settled + preview.tail[..drawn]
+  expect preview.tail[drawn..].all(point => (point.position() - last.position()).length() < 24.001)
+}
