@@ -5,9 +5,12 @@
 
 pub module
 
+import ./src/fitting
 import ./src/options
+import ./src/pause
 import ./src/pen
 import ./src/prediction
+import ./src/shape
 import ./src/tracer { Tracer }
 
 pub type Options = options.Options
@@ -18,6 +21,9 @@ pub type Sample = pen.Sample
 pub type Point = pen.Point
 pub type BadSample = pen.BadSample
 pub type Flaw = pen.Flaw
+pub type Offer = fitting.Offer
+pub type Shape = shape.Shape
+pub type Line = shape.Line
 
 // What to draw after the settled points, for one frame only.
 pub data Preview {
@@ -25,6 +31,9 @@ pub data Preview {
   tail: List<Point>,
   // How many points at the end of the tail are a guess at where the pen is going.
   predicted: Size,
+  // While the pen holds still, a shape that fits the stroke, if there is one. To accept it, keep
+  // its points in place of the stroke's.
+  offer: Offer?,
 }
 
 // One stroke, from pen down to pen up.
@@ -61,10 +70,18 @@ pub fn Stroke.add(edit self, batch: [Sample]) -> List<Point> fails BadSample {
 // the last of them.
 pub fn Stroke.preview(self, now: Duration) -> Preview {
   drawn = @tracer.remainder()
-  end = drawn.last() else return Preview { tail: [], predicted: 0 }
+  end = drawn.last() else return Preview { tail: [], predicted: 0, offer: none }
   tip = prediction.tip(@samples, now, @options)
     .map(ahead => Point { ..end, x: ahead.x, y: ahead.y })
-  Preview { tail: drawn + tip, predicted: tip.size }
+  Preview { tail: drawn + tip, predicted: tip.size, offer: @offer(now) }
+}
+
+fn Stroke.offer(self, now: Duration) -> Offer? {
+  if @options.shape_tolerance is none or not pause.is_holding(@samples, now, @options) {
+    return none
+  }
+
+  fitting.offer(@samples, @finish(), @options)
 }
 
 // Returns the whole stroke as it was drawn: the settled points, and then the rest of the way to the

@@ -18,6 +18,10 @@ pub data Options {
   max_tip_length: Length = 24.0,
   // A pen that moves no further than this counts as still.
   still_radius: Length = 4.0,
+  // How long the pen has to be still before a shape is offered.
+  hold_time: Delay = 500ms,
+  // How far a shape may be from what was drawn. With none, no shape is ever offered.
+  shape_tolerance: Length? = 8.0,
 } where min_width <= max_width
 
 pub fn Options.width_at(self, pressure: F64) -> F64 {

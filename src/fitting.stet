@@ -1,0 +1,75 @@
+// Proposes shapes for a stroke by least squares. Whether one is close enough is for `Shape.fits` to
+// say.
+
+import vectors { vec2 }
+import ./options { Options }
+import ./pen { Point, Position, Sample }
+import ./shape { Line, Shape }
+
+// A shape that the caller may draw in place of the whole stroke.
+pub data Offer {
+  shape: Shape,
+  // The shape as ink, at the stroke's mean width.
+  points: List<Point>,
+}
+
+pub fn offer(samples: [Sample], ink: [Point], options: Options) -> Offer? {
+  tolerance = try options.shape_tolerance
+  spread = try Spread.of(ink)
+
+  // Any blot would fit a shape that's no bigger than the tolerance around it.
+  min_extent = 2.0 * max(tolerance, options.still_radius)
+  shape = Shape.line(spread.line(ink))
+  if not (shape.extent() > min_extent and shape.fits(samples, ink, tolerance)) { return none }
+
+  // Rounding could take the mean just out of range.
+  width = spread.width.clamp(options.min_width, options.max_width)
+  Offer { shape, points: shape.outline().map(at => Point { x: at.x, y: at.y, width }) }
+}
+
+// The ink's means: of its position, its width, and products of the offsets from that position.
+// Each point counts for the length of ink around it, so a slow part counts no more than a fast one.
+data Spread { middle: Position, width: F64, xx: F64 = 0.0, xy: F64 = 0.0, yy: F64 = 0.0 }
+
+// Returns none if the ink has no length.
+fn Spread.of(ink: [Point]) -> Spread? {
+  origin = (try ink.first()).position()
+  var total = 0.0, offsets = Position.zero(), widths = 0.0
+  for at, point in ink {
+    length = length_around(ink, at)
+    total += length
+    offsets += (point.position() - origin) * length
+    widths += point.width * length
+  }
+
+  if total == 0.0 { return none }
+  var spread = Spread { middle: origin + offsets / total, width: widths / total }
+  for at, point in ink {
+    share = length_around(ink, at) / total
+    offset = point.position() - spread.middle
+    spread.xx += share * offset.x * offset.x
+    spread.xy += share * offset.x * offset.y
+    spread.yy += share * offset.y * offset.y
+  }
+
+  spread
+}
+
+fn length_around(ink: [Point], at: Size) -> F64 {
+  require at < ink.size
+
+  here = ink[at].position()
+  back = here - ink[max(at - 1, 0)].position()
+  ahead = ink[min(at + 1, ink.size - 1)].position() - here
+  (back.length() + ahead.length()) / 2.0
+}
+
+// The line along which the ink spreads most, cut off level with the ink's two ends.
+fn Spread.line(self, ink: [Point]) -> Line {
+  angle = (2.0 * @xy).atan2(@xx - @yy) / 2.0
+  axis = vec2(angle.cos(), angle.sin())
+  Line {
+    start: @middle + axis * (ink[0].position() - @middle).dot(axis),
+    end: @middle + axis * (ink[ink.size - 1].position() - @middle).dot(axis),
+  }
+}

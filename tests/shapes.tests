@@ -1,0 +1,85 @@
+import ink { Offer, Options, Sample, Stroke }
+import vectors { vec2 }
+import ./hand { Move, Spot, distance_to_path, sample_at, scribble, shaken, stroke_of, through }
+
+// What's offered after the pen has been silent for a while.
+fn offer_for(samples: [Sample], options: Options = Options {}, wait: Duration = 1s) -> Offer? {
+  stroke_of(samples, options).preview(samples[samples.size - 1].time + wait).offer
+}
+
+fn shaky_line_to(x: F64, y: F64) -> List<Sample> {
+  shaken(through([(0.0, 0.0), (x, y)], 200.0), 1.5)
+}
+
+test "a held line is straightened, whichever way it points" {
+  (x, y) = each((200.0, 0.0), (-200.0, 0.0), (0.0, 200.0), (0.0, -200.0), (-120.0, 160.0))
+  offer = offer_for(shaky_line_to(x, y)) else panic("no offer")
+  expect offer.shape is :line(line)
+    and line.start.length() < 2.5
+    and (line.end - vec2(x, y)).length() < 2.5
+    and offer.points.map(point => point.position()) == [line.start, line.end]
+
+  expect offer.points.all(point => point.width.is_near(2.5, 1e-9))
+}
+
+test "the offer waits for the hold time" {
+  samples = through([(0.0, 0.0), (200.0, 0.0)], 1000.0)
+  expect offer_for(samples, wait: each(-1s, 0s, 499ms)) is none
+  expect offer_for(samples, wait: 500ms) is not none
+  expect offer_for(samples, Options { hold_time: 100ms }, 100ms) is not none
+}
+
+test "a trembling hold keeps the offer up, and moving on takes it back" {
+  var stroke = stroke_of(through([(0.0, 0.0), (200.0, 0.0)], 1000.0))
+  rest = List.filled_by(200, at => sample_at(vec2(200.0, 0.0), 200ms + 10ms * at))
+  for sample in shaken(rest, 1.0) {
+    _ = stroke.add([sample])
+    expect (stroke.preview(sample.time).offer is not none) == (sample.time >= 700ms)
+  }
+
+  _ = stroke.add([sample_at(vec2(206.0, 0.0), 2200ms)])
+  expect stroke.preview(2200ms).offer is none
+  expect stroke.preview(2700ms).offer is not none
+}
+
+test "the tolerance decides whether a bowed line is offered" {
+  samples = through([(0.0, 0.0), (100.0, 10.0), (200.0, 0.0)], 200.0)
+  expect offer_for(samples, Options { shape_tolerance: 5.5 }) is not none
+  expect offer_for(samples, Options { shape_tolerance: each(4.5, none) }) is none
+}
+
+test "one sample out of tolerance stops the offer, even if smoothing hides it" {
+  var samples = through([(0.0, 0.0), (200.0, 0.0)], 100.0)
+  samples[120].y = 3.0
+  expect stroke_of(samples).finish().all(point => point.y < 1.5)
+  expect offer_for(samples, Options { shape_tolerance: 2.5 }) is none
+}
+
+test "a dot, a blot, a corner and a scratching out are no shape" {
+  expect offer_for(through([(0.0, 0.0)], 200.0)) is none
+  expect offer_for(through([(0.0, 0.0), (15.0, 0.0)], 200.0)) is none
+  expect offer_for(through([(0.0, 0.0), (100.0, 0.0), (100.0, 100.0)], 200.0)) is none
+  expect offer_for(through([(0.0, 0.0), (100.0, 0.0), (0.0, 2.0), (100.0, 4.0)], 200.0)) is none
+}
+
+// Eight places on each of the lines that join the spots.
+fn filled_in(path: [Spot]) -> List<Spot> {
+  List.filled_by(8 * (path.size - 1), at => path[at / 8].mix(path[at / 8 + 1], F64(at % 8) / 8.0))
+}
+
+// Measures both ways between the two drawings, with none of the package's geometry.
+fn expect_close_if_offered(samples: [Sample], tolerance: F64, slack: F64) {
+  options = Options { shape_tolerance: tolerance }
+  offer = offer_for(samples, options) else return
+  outline = offer.points.map(point => point.position())
+  drawn = stroke_of(samples, options).finish().map(point => point.position())
+  limit = tolerance + slack
+  expect samples.all(sample => distance_to_path(sample.position(), outline) <= limit)
+  expect filled_in(drawn).all(spot => distance_to_path(spot, outline) <= limit)
+  expect filled_in(outline).all(spot => distance_to_path(spot, drawn) <= limit)
+}
+
+test "whatever is offered for a scribble is close to it" (moves: List<Move>, tolerance: u8) {
+  if moves.is_empty() { return }
+  expect_close_if_offered(scribble(moves), 0.5 + F64(tolerance), slack: 1e-4)
+}
