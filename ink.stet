@@ -24,6 +24,7 @@ pub type Flaw = pen.Flaw
 pub type Offer = fitting.Offer
 pub type Shape = shape.Shape
 pub type Line = shape.Line
+pub type Circle = shape.Circle
 
 // What to draw after the settled points, for one frame only.
 pub data Preview {

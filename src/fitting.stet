@@ -4,7 +4,7 @@
 import vectors { vec2 }
 import ./options { Options }
 import ./pen { Point, Position, Sample }
-import ./shape { Line, Shape }
+import ./shape { Circle, Line, Shape }
 
 // A shape that the caller may draw in place of the whole stroke.
 pub data Offer {
@@ -19,8 +19,11 @@ pub fn offer(samples: [Sample], ink: [Point], options: Options) -> Offer? {
 
   // Any blot would fit a shape that's no bigger than the tolerance around it.
   min_extent = 2.0 * max(tolerance, options.still_radius)
-  shape = Shape.line(spread.line(ink))
-  if not (shape.extent() > min_extent and shape.fits(samples, ink, tolerance)) { return none }
+  var proposals: List<Shape> = [:line(spread.line(ink))]
+  if spread.circle() is some(circle) { proposals.push(:circle(circle)) }
+  shape = try proposals.first_where(proposal => {
+    proposal.extent() > min_extent and proposal.fits(samples, ink, tolerance)
+  })
 
   // Rounding could take the mean just out of range.
   width = spread.width.clamp(options.min_width, options.max_width)
@@ -29,7 +32,15 @@ pub fn offer(samples: [Sample], ink: [Point], options: Options) -> Offer? {
 
 // The ink's means: of its position, its width, and products of the offsets from that position.
 // Each point counts for the length of ink around it, so a slow part counts no more than a fast one.
-data Spread { middle: Position, width: F64, xx: F64 = 0.0, xy: F64 = 0.0, yy: F64 = 0.0 }
+data Spread {
+  middle: Position,
+  width: F64,
+  xx: F64 = 0.0,
+  xy: F64 = 0.0,
+  yy: F64 = 0.0,
+  // The mean of each offset times its squared length.
+  skew: Position = Position.zero(),
+}
 
 // Returns none if the ink has no length.
 fn Spread.of(ink: [Point]) -> Spread? {
@@ -50,6 +61,7 @@ fn Spread.of(ink: [Point]) -> Spread? {
     spread.xx += share * offset.x * offset.x
     spread.xy += share * offset.x * offset.y
     spread.yy += share * offset.y * offset.y
+    spread.skew += offset * (share * offset.length_squared())
   }
 
   spread
@@ -72,4 +84,13 @@ fn Spread.line(self, ink: [Point]) -> Line {
     start: @middle + axis * (ink[0].position() - @middle).dot(axis),
     end: @middle + axis * (ink[ink.size - 1].position() - @middle).dot(axis),
   }
+}
+
+// Kåsa's fit, which has a closed form and is accurate when the ink goes most of the way around.
+// Returns none if the ink is straight.
+fn Spread.circle(self) -> Circle? {
+  determinant = @xx * @yy - @xy * @xy
+  if not (determinant > 0.0) { return none }
+  offset = vec2(@yy * @skew.x - @xy * @skew.y, @xx * @skew.y - @xy * @skew.x) / (2.0 * determinant)
+  Circle { center: @middle + offset, radius: (offset.length_squared() + @xx + @yy).sqrt() }
 }

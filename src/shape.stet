@@ -1,15 +1,22 @@
 // The simple shapes, and the test of whether one may stand for a stroke.
 
+import math { tau }
+import vectors { vec2 }
 import ./pen { Point, Position, Sample }
 
-pub data Line { start: Position, end: Position }
+// A circle is drawn as this many straight pieces, which cut into it by 0.004% of its radius.
+const circle_pieces = 360
 
-pub type Shape = line(Line)
+pub data Line { start: Position, end: Position }
+pub data Circle { center: Position, radius: F64 }
+
+pub type Shape = line(Line) | circle(Circle)
 
 // The distance to the nearest place on the shape's outline.
 pub fn Shape.distance_to(self, position: Position) -> F64 {
   match self {
     :line(line) => line.distance_to(position)
+    :circle(circle) => ((position - circle.center).length() - circle.radius).abs()
   }
 }
 
@@ -17,6 +24,7 @@ pub fn Shape.distance_to(self, position: Position) -> F64 {
 pub fn Shape.extent(self) -> F64 {
   match self {
     :line(line) => (line.end - line.start).length()
+    :circle(circle) => 2.0 * circle.radius
   }
 }
 
@@ -31,6 +39,7 @@ pub fn Shape.fits(self, samples: [Sample], ink: [Point], tolerance: F64) -> Bool
 fn Shape.is_traced_by(self, ink: [Point], tolerance: F64) -> Bool {
   match self {
     :line(line) => line.is_traced_by(ink, tolerance)
+    :circle(circle) => circle.is_traced_by(ink, tolerance)
   }
 }
 
@@ -38,6 +47,9 @@ fn Shape.is_traced_by(self, ink: [Point], tolerance: F64) -> Bool {
 pub fn Shape.outline(self) -> List<Position> {
   match self {
     :line(line) => [line.start, line.end]
+    :circle(circle) => List.filled_by(circle_pieces + 1, piece => {
+      circle.at_angle(tau * F64(piece % circle_pieces) / F64(circle_pieces))
+    })
   }
 }
 
@@ -62,4 +74,34 @@ fn Line.is_traced_by(self, ink: [Point], tolerance: F64) -> Bool {
 
   (first.position() - @start).length() <= tolerance
     and (last.position() - @end).length() <= tolerance
+}
+
+fn Circle.at_angle(self, angle: F64) -> Position {
+  @center + vec2(angle.cos(), angle.sin()) * @radius
+}
+
+// A place on the ink, and its angle about a circle's center, counting whole turns.
+data Bearing { position: Position, angle: F64 }
+
+// The ink has to go all the way around, but for a gap whose middle is near the ink on both sides.
+fn Circle.is_traced_by(self, ink: [Point], tolerance: F64) -> Bool {
+  start = ink.first()?.position() else return false
+  var here = Bearing { position: start, angle: (start.y - @center.y).atan2(start.x - @center.x) }
+  var lowest = here, highest = here
+  for point in ink[1..] {
+    // Two points can both be near the circle while the ink between them cuts across it.
+    step = Line { start: here.position, end: point.position() }
+    if not (step.distance_to(@center) >= @radius - tolerance) { return false }
+
+    from = step.start - @center
+    to = step.end - @center
+    here = Bearing { position: step.end, angle: here.angle + from.cross(to).atan2(from.dot(to)) }
+    if here.angle < lowest.angle { lowest = here }
+    if here.angle > highest.angle { highest = here }
+  }
+
+  gap = tau - (highest.angle - lowest.angle)
+  if gap <= 0.0 { return true }
+  middle = @at_angle(highest.angle + gap / 2.0)
+  [lowest, highest].all(side => (side.position - middle).length() <= tolerance)
 }

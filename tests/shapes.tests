@@ -1,6 +1,8 @@
 import ink { Offer, Options, Sample, Stroke }
 import vectors { vec2 }
-import ./hand { Move, Spot, distance_to_path, sample_at, scribble, shaken, stroke_of, through }
+import ./hand {
+  Move, Spot, around, distance_to_path, sample_at, scribble, shaken, stroke_of, through,
+}
 
 // What's offered after the pen has been silent for a while.
 fn offer_for(samples: [Sample], options: Options = Options {}, wait: Duration = 1s) -> Offer? {
@@ -62,6 +64,50 @@ test "a dot, a blot, a corner and a scratching out are no shape" {
   expect offer_for(through([(0.0, 0.0), (100.0, 0.0), (0.0, 2.0), (100.0, 4.0)], 200.0)) is none
 }
 
+test "a held loop becomes a closed circle, wherever it is" {
+  center = each(vec2(0.0, 0.0), vec2(300.0, -50.0), vec2(9e11, -9e11))
+  samples = shaken(around(60.0, each(1.0, -1.0, 0.98, 1.3, 2.0), 200), 1.5)
+    .map(sample => Sample { ..sample, x: sample.x + center.x, y: sample.y + center.y })
+
+  offer = offer_for(samples) else panic("no offer")
+  :circle(circle) = offer.shape else panic("not a circle")
+  expect (circle.center - center).length() < 0.5 and circle.radius.is_near(60.0, 0.5)
+  expect offer.points.first() == offer.points.last()
+  expect offer.points.all(point => {
+    (point.position() - circle.center).length().is_near(circle.radius, 0.001)
+  })
+}
+
+test "the tolerance decides whether an oval is offered" {
+  samples = around(60.0, 1.0, 200).map(sample => Sample { ..sample, x: sample.x * 1.2 })
+  expect offer_for(samples, Options { shape_tolerance: 7.0 }) is not none
+  expect offer_for(samples, Options { shape_tolerance: 5.5 }) is none
+}
+
+test "an arc isn't a circle, however round it is" {
+  expect offer_for(around(60.0, each(0.3, 0.5, -0.75, 0.95), 200)) is none
+}
+
+test "an arc that's drawn there and back isn't a circle" {
+  there = around(60.0, 0.6, 100)
+  back = there.reversed().map(sample => Sample { ..sample, time: 2s - sample.time })
+  expect offer_for(there + back) is none
+}
+
+test "a square isn't a circle, though its only samples all lie on one" {
+  expect offer_for(around(60.0, 1.0, 4)) is none
+}
+
+test "a shape has the stroke's mean width, however long the pen lingers" {
+  var samples = through([(0.0, 0.0), (200.0, 0.0)], 200.0)
+  for edit sample in samples {
+    sample.pressure = sample.x / 200.0
+    if sample.x > 150.0 { sample.time *= 10 }
+  }
+
+  expect offer_for(samples) is some(offer) and offer.points[0].width.is_near(2.5, 0.01)
+}
+
 // Eight places on each of the lines that join the spots.
 fn filled_in(path: [Spot]) -> List<Spot> {
   List.filled_by(8 * (path.size - 1), at => path[at / 8].mix(path[at / 8 + 1], F64(at % 8) / 8.0))
@@ -82,4 +128,14 @@ fn expect_close_if_offered(samples: [Sample], tolerance: F64, slack: F64) {
 test "whatever is offered for a scribble is close to it" (moves: List<Move>, tolerance: u8) {
   if moves.is_empty() { return }
   expect_close_if_offered(scribble(moves), 0.5 + F64(tolerance), slack: 1e-4)
+}
+
+test "whatever is offered for a rough loop is close to it" (
+  radius: u8,
+  turns: u8,
+  steps: u8,
+  shake: u8,
+) {
+  loop_samples = around(10.0 + F64(radius), 0.9 + F64(turns) / 1000.0, 3 + Int(steps) % 40)
+  expect_close_if_offered(shaken(loop_samples, F64(shake) / 40.0), 8.0, slack: 0.011)
 }
