@@ -53,6 +53,13 @@ pub fn Stroke.new(options: Options = Options {}) -> Stroke {
 // Adds a batch of samples, and returns the points that have newly settled. If any sample is bad,
 // the whole batch is refused and the stroke is left as it was.
 pub fn Stroke.add(edit self, batch: [Sample]) -> List<Point> fails BadSample {
+  claim fails == not pen.can_follow(old @samples.last(), batch)
+  claim if fails { identical(self, old self) }
+  claim if succeeds { identical(@settled, old @settled + result) }
+  claim if succeeds { identical(@samples, old @samples + batch) }
+  claim identical(@options, old @options)
+  claim prediction.tip never called
+
   for index, sample in batch {
     previous = if index == 0 { @samples.last() } else { batch[index - 1] }
     if sample.flaw(previous) is some(flaw) { fail BadSample { index, flaw } }
@@ -70,6 +77,12 @@ pub fn Stroke.add(edit self, batch: [Sample]) -> List<Point> fails BadSample {
 // Returns what to draw for this frame. `now` is on the samples' clock, and may be a little behind
 // the last of them.
 pub fn Stroke.preview(self, now: Duration) -> Preview {
+  claim if result.offer is some(offer) {
+    pause.has_paused(@samples, now, @options)
+      and @options.shape_tolerance is some(tolerance)
+      and offer.shape.is_near_all(@samples, @finish(), tolerance)
+  }
+
   drawn = @tracer.remainder()
   end = drawn.last() else return Preview { tail: [], predicted: 0, offer: none }
   tip = prediction.tip(@samples, now, @options)
@@ -87,4 +100,9 @@ fn Stroke.offer(self, now: Duration) -> Offer? {
 
 // Returns the whole stroke as it was drawn: the settled points, and then the rest of the way to the
 // last sample.
-pub fn Stroke.finish(self) -> List<Point> { @settled + @tracer.remainder() }
+pub fn Stroke.finish(self) -> List<Point> {
+  claim result.size >= @settled.size and identical(result[..@settled.size], @settled)
+  claim prediction.tip never called
+
+  @settled + @tracer.remainder()
+}

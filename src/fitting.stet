@@ -14,6 +14,10 @@ pub data Offer {
 }
 
 pub fn offer(samples: [Sample], ink: [Point], options: Options) -> Offer? {
+  claim if result is some(offered) {
+    options.shape_tolerance is some(allowed) and offered.shape.is_near_all(samples, ink, allowed)
+  }
+
   tolerance = try options.shape_tolerance
   spread = try Spread.of(ink)
 

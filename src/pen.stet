@@ -49,3 +49,17 @@ pub fn no_longer_than(offset: Position, limit: F64) -> Position {
   length = offset.length()
   if length > limit { offset * (limit / length) } else { offset }
 }
+
+// Whether every sample is in range, and none is earlier than the one before it.
+pub spec fn can_follow(previous: Sample?, batch: [Sample]) -> Bool {
+  every at, sample in batch {
+    -1e12 <= sample.x <= 1e12
+      and -1e12 <= sample.y <= 1e12
+      and 0.0 <= sample.pressure <= 1.0
+      and if at > 0 {
+        batch[at - 1].time <= sample.time
+      } else {
+        if previous is some(before) { before.time <= sample.time } else { true }
+      }
+  }
+}

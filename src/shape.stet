@@ -30,9 +30,16 @@ pub fn Shape.extent(self) -> F64 {
 
 // Whether all that was drawn is near the shape, and all of the shape was drawn.
 pub fn Shape.fits(self, samples: [Sample], ink: [Point], tolerance: F64) -> Bool {
+  claim if result { @is_near_all(samples, ink, tolerance) }
+
   samples.all(sample => @distance_to(sample.position()) <= tolerance)
     and ink.all(point => @distance_to(point.position()) <= tolerance)
     and @is_traced_by(ink, tolerance)
+}
+
+pub spec fn Shape.is_near_all(self, samples: [Sample], ink: [Point], tolerance: F64) -> Bool {
+  (every sample in samples { @distance_to(sample.position()) <= tolerance })
+    and every point in ink { @distance_to(point.position()) <= tolerance }
 }
 
 // Given that every point of the ink is near the shape, whether it covers the shape as well.
