@@ -39,14 +39,22 @@ pub data Preview {
 
 // One stroke, from pen down to pen up.
 pub type Stroke {
-  options: Options,
-  samples: List<Sample>,
+  pub readonly options: Options,
+  // Every sample that `add` has accepted, in order.
+  pub readonly samples: List<Sample>,
   tracer: Tracer,
   // Every point that `add` has returned so far, in order.
   pub readonly settled: List<Point>,
 }
+  // The ink depends only on the options and the samples, and not on how those were batched.
+  claim identical(
+    tracer.replay(@options, @samples),
+    some(tracer.Replay { tracer: @tracer, settled: @settled }),
+  )
 
 pub fn Stroke.new(options: Options = Options {}) -> Stroke {
+  claim identical(result.options, options) and result.samples.is_empty()
+
   Stroke { options, samples: [], tracer: Tracer.new(options), settled: [] }
 }
 
@@ -66,7 +74,13 @@ pub fn Stroke.add(edit self, batch: [Sample]) -> List<Point> fails BadSample {
   }
 
   already_settled = @settled.size
-  for sample in batch {
+  for at, sample in batch {
+    invariant identical(@samples, old @samples + batch[..at])
+    invariant identical(
+      tracer.replay(@options, @samples),
+      some(tracer.Replay { tracer: @tracer, settled: @settled }),
+    )
+
     @samples.push(sample)
     @settled.append(@tracer.follow(sample))
   }
@@ -77,6 +91,12 @@ pub fn Stroke.add(edit self, batch: [Sample]) -> List<Point> fails BadSample {
 // Returns what to draw for this frame. `now` is on the samples' clock, and may be a little behind
 // the last of them.
 pub fn Stroke.preview(self, now: Duration) -> Preview {
+  // All that finishing adds to the settled points is the tail without its predicted points.
+  claim result.predicted <= result.tail.size
+  claim if @finish() returns whole {
+    identical(whole, @settled + result.tail[..result.tail.size - result.predicted])
+  }
+
   claim if result.offer is some(offer) {
     pause.has_paused(@samples, now, @options)
       and @options.shape_tolerance is some(tolerance)

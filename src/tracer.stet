@@ -98,3 +98,22 @@ fn Tracer.forget_old_knots(edit self) {
   @inked -= forgotten
   @judged -= forgotten
 }
+
+// The rest of this file is only for proofs.
+
+pub spec data Replay { tracer: Tracer, settled: List<Point> }
+
+// What comes of giving a new tracer these samples one by one. It's none if that wouldn't return.
+pub spec fn replay(options: Options, samples: [Sample]) -> Replay? {
+  last = samples.last() else return Replay { tracer: Tracer.new(options), settled: [] }
+  before = try replay(options, samples[..samples.size - 1])
+  (tracer, points) = try before.tracer.followed(last)
+  Replay { tracer, settled: before.settled + points }
+}
+
+// `follow` in a form that a claim can call.
+pub fn Tracer.followed(self, sample: Sample) -> (Tracer, List<Point>)? {
+  var tracer = copy self
+  points = tracer.follow(sample)
+  (tracer, points)
+}
