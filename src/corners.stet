@@ -25,6 +25,8 @@ pub fn is_corner(knots: [Knot], at: Size, radius: F64) -> Bool {
 }
 
 fn turns_sharply(knots: [Knot], at: Size, arm_length: F64, degrees: F64, slack: F64) -> Bool {
+  require at < knots.size
+
   wide = Bend.of(knots, at, arm_length) else return false
   if wide.turn() < degrees.to_radians() { return false }
   close = Bend.of(knots, at, arm_length / 2.0) else return false
@@ -36,6 +38,9 @@ data Bend { first: Size, last: Size, arriving: Position, leaving: Position }
 
 // Returns none if an arm is cut too short for its direction to be more than noise.
 fn Bend.of(knots: [Knot], at: Size, length: F64) -> Bend? {
+  require at < knots.size
+  claim if result is some(bend) { bend.first <= at <= bend.last < knots.size }
+
   first = arm_end(knots, at, :back, length)
   last = arm_end(knots, at, :ahead, length)
   arriving = knots[at].position - knots[first].position
@@ -51,6 +56,8 @@ fn Bend.turn(self) -> F64 {
 // Whether the knot is the one that sticks out furthest. Two neighbors can each find that the other
 // sticks out a little further, so the slack lets the later one win.
 fn Bend.has_apex(self, knots: [Knot], at: Size, slack: F64) -> Bool {
+  require @first <= at <= @last < knots.size
+
   outward = (@arriving - @leaving).normalize_or_zero()
   apex = knots[at].position
   knots[@first..at].all(knot => (knot.position - apex).dot(outward) <= slack)

@@ -28,6 +28,8 @@ pub fn Knot.distance_to(self, other: Knot) -> F64 { (other.position - @position)
 // index of its far end, which is nearer if it meets a pin or runs out of knots.
 pub fn arm_end(knots: [Knot], from: Size, way: Way, length: F64) -> Size {
   require from < knots.size
+  claim result < knots.size
+  claim if way is :back { result <= from } else { result >= from }
 
   var end: Size = from
   for _ in 0..max_arm_knots {

@@ -45,6 +45,8 @@ pub fn smoothed(knots: [Knot], at: Size, radius: F64) -> Knot {
 
 // How far along the path the mean reaches on each side of the knot.
 fn reach_along(around: [Knot], knot: Knot, radius: F64) -> F64 {
+  require not around.is_empty()
+
   first = around[0]
   last = around[around.size - 1]
   path = last.along - first.along
@@ -65,6 +67,8 @@ fn reach_along(around: [Knot], knot: Knot, radius: F64) -> F64 {
 // Beyond an end, this reads the path turned half a turn about that end. That lets the ink run
 // smoothly right up to a pin without pulling away from it.
 fn read_mirrored(path: [Knot], along: F64) -> Reading {
+  require not path.is_empty()
+
   first = path[0]
   last = path[path.size - 1]
   if first.along <= along <= last.along { return read_at(path, along) }
@@ -78,6 +82,8 @@ fn read_mirrored(path: [Knot], along: F64) -> Reading {
 }
 
 fn read_at(path: [Knot], along: F64) -> Reading {
+  require not path.is_empty()
+
   next = path.partition_point(knot => knot.along <= along)
   before = path[max(next - 1, 0)]
   if next == 0 or next == path.size {

@@ -69,10 +69,15 @@ fn Tracer.add_knot(edit self, sample: Sample) {
 
 // Whether the knot and its whole arm ahead come before the index `limit`.
 fn Tracer.has_arm_before(self, at: Size, limit: Int) -> Bool {
+  require limit <= @knots.size
+  claim if result { at < limit }
+
   at < limit and arm_end(@knots, at, :ahead, @options.smoothing) < limit
 }
 
 fn Tracer.pin_corners(edit self, known: Int) {
+  require known <= @knots.size
+
   while @has_arm_before(@judged, known) {
     if corners.is_corner(@knots, @judged, @options.smoothing) { @knots[@judged].is_pinned = true }
     @judged += 1
