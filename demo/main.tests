@@ -1,0 +1,18 @@
+import system { FakeStdout }
+
+test "the held figures become shapes, and the others stay freehand" {
+  expect draw(Figure.line.samples()).size == 2
+  ring = draw(Figure.circle.samples())
+  expect ring.first() == ring.last()
+
+  samples = each(Figure.loops, Figure.star).samples()
+  expect draw(samples).last()?.position() == samples.last()?.position()
+}
+
+test "the picture is an SVG with a predicted tip in it" {
+  var stdout = FakeStdout.new()
+  _ = with Console = edit stdout { main() }
+  picture = stdout.out.utf8_lossy()
+  expect picture.starts_with("<svg") and picture.ends_with("</svg>\n")
+  expect picture.count("crimson") == 4
+}
