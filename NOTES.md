@@ -11,3 +11,15 @@
 4. I'm only offered a shape after a pause, and only one that's within my tolerance of what was drawn.
 5. The ink goes where the pen went: it starts and ends at the pen, keeps its sharp corners and never strays far.
 6. A bad sample is refused, and can't spoil the stroke.
+
+## Other rules
+- A corner is an abrupt turn of 65° or more, or of 90° in writing that's smaller than `smoothing`. Gentler ones are rounded a little.
+- Smoothing is halved at a speed of one `smoothing` length in 40 ms, which is 300 units a second by default.
+- Points settle by distance and not by time, about two `smoothing` lengths behind the pen. So the tail stays provisional while the pen rests.
+- Ink points don't match samples one for one. Samples closer together than a twelfth of `smoothing` are merged, keeping the hardest pressure, and sparse ones get points on a curve between them.
+- Samples may share a time, and a preview's `now` may be earlier than the last sample.
+- There's no tip for a pen that's nearly still, has just doubled back, or has been silent for over 50 ms.
+- An offer lasts only while the pause does. If the pen moves on, the stroke carries on freehand.
+- A shape has to be more than twice as wide as both the tolerance and `still_radius`, so a dot or a blot is never one.
+- A line that doubles back by more than the tolerance isn't offered. A circle may overlap itself, but a gap in it has to be within the tolerance.
+- A shape has one width, which is the stroke's mean along its length.
