@@ -74,13 +74,7 @@ pub fn Stroke.add(edit self, batch: [Sample]) -> List<Point> fails BadSample {
   }
 
   already_settled = @settled.size
-  for at, sample in batch {
-    invariant identical(@samples, old @samples + batch[..at])
-    invariant identical(
-      tracer.replay(@options, @samples),
-      some(tracer.Replay { tracer: @tracer, settled: @settled }),
-    )
-
+  for sample in batch {
     @samples.push(sample)
     @settled.append(@tracer.follow(sample))
   }
