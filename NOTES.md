@@ -22,4 +22,5 @@
 - An offer lasts only while the pause does. If the pen moves on, the stroke carries on freehand.
 - A shape has to be more than twice as wide as both the tolerance and `still_radius`, so a dot or a blot is never one.
 - A line that doubles back by more than the tolerance isn't offered. A circle may overlap itself, but a gap in it has to be within the tolerance.
+- A circle's points are 360 straight pieces, or more if those would cut into it by over 1% of the tolerance. A circle that only fits by that last 1% may not be offered.
 - A shape has one width, which is the stroke's mean along its length.

@@ -62,7 +62,7 @@ These hold for every call that returns.
 - A shape is only offered after a pause of the hold time.
 
 ## What's checked on every call
-A shape is only offered if every sample and every point of the ink is within the tolerance of it. It's proved that no offer skips this check. The distance formula that it uses is only tested, against a separate one.
+A shape is only offered if every sample and every point of the ink is within the tolerance of it, and of the lines through the offer's `points`. It's proved that no offer skips this check. The distance formula that it uses is only tested, against a separate one.
 
 ## What's only tested
 - That the ink covers the whole of an offered shape, that an offer's points follow its shape, and that good lines and circles do get offered.

@@ -7,6 +7,7 @@ pub module
 
 import ./src/fitting
 import ./src/options
+import ./src/outline
 import ./src/pause
 import ./src/pen
 import ./src/prediction
@@ -95,6 +96,7 @@ pub fn Stroke.preview(self, now: Duration) -> Preview {
     pause.has_paused(@samples, now, @options)
       and @options.shape_tolerance is some(tolerance)
       and offer.shape.is_near_all(@samples, @finish(), tolerance)
+      and outline.is_near_all(offer.points, @samples, @finish(), tolerance)
   }
 
   drawn = @tracer.remainder()

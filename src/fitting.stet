@@ -1,8 +1,9 @@
-// Proposes shapes for a stroke by least squares. Whether one is close enough is for `Shape.fits` to
-// say.
+// Proposes shapes for a stroke by least squares. Whether one is close enough is for `Shape.fits`
+// and `outline.fits` to say.
 
 import vectors { vec2 }
 import ./options { Options }
+import ./outline
 import ./pen { Point, Position, Sample }
 import ./shape { Circle, Line, Shape }
 
@@ -15,7 +16,9 @@ pub data Offer {
 
 pub fn offer(samples: [Sample], ink: [Point], options: Options) -> Offer? {
   claim if result is some(offered) {
-    options.shape_tolerance is some(allowed) and offered.shape.is_near_all(samples, ink, allowed)
+    options.shape_tolerance is some(allowed)
+      and offered.shape.is_near_all(samples, ink, allowed)
+      and outline.is_near_all(offered.points, samples, ink, allowed)
   }
 
   tolerance = try options.shape_tolerance
@@ -31,7 +34,9 @@ pub fn offer(samples: [Sample], ink: [Point], options: Options) -> Offer? {
 
   // Rounding could take the mean just out of range.
   width = spread.width.clamp(options.min_width, options.max_width)
-  Offer { shape, points: shape.outline().map(at => Point { x: at.x, y: at.y, width }) }
+  points = shape.outline(tolerance).map(at => Point { x: at.x, y: at.y, width })
+  if not outline.fits(points, samples, ink, tolerance) { return none }
+  Offer { shape, points }
 }
 
 // The ink's means: of its position, its width, and products of the offsets from that position.

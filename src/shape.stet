@@ -1,11 +1,17 @@
 // The simple shapes, and the test of whether one may stand for a stroke.
 
-import math { tau }
+import math { pi, tau }
 import vectors { vec2 }
 import ./pen { Point, Position, Sample }
 
-// A circle is drawn as this many straight pieces, which cut into it by 0.004% of its radius.
-const circle_pieces = 360
+// A circle is drawn as enough straight pieces that they cut into it by no more than this part of
+// the tolerance.
+const max_sag = 0.01
+
+// The least keeps a circle round under a loose tolerance. With the most, the pieces are as near the
+// circle as an F64 can tell.
+const min_circle_pieces = 360
+const max_circle_pieces = 1 << 28
 
 pub data Line { start: Position, end: Position }
 pub data Circle { center: Position, radius: F64 }
@@ -42,25 +48,24 @@ pub spec fn Shape.is_near_all(self, samples: [Sample], ink: [Point], tolerance: 
     and every point in ink { @distance_to(point.position()) <= tolerance }
 }
 
-// Given that every point of the ink is near the shape, whether it covers the shape as well.
+// Given that every point of the ink is near the shape, whether it covers the shape as well. A
+// circle leaves room for its outline's sag, so that the ink covers that too.
 fn Shape.is_traced_by(self, ink: [Point], tolerance: F64) -> Bool {
   match self {
     :line(line) => line.is_traced_by(ink, tolerance)
-    :circle(circle) => circle.is_traced_by(ink, tolerance)
+    :circle(circle) => circle.is_traced_by(ink, tolerance * (1.0 - max_sag))
   }
 }
 
 // Places along the outline, to be joined by straight lines.
-pub fn Shape.outline(self) -> List<Position> {
+pub fn Shape.outline(self, tolerance: F64) -> List<Position> {
   match self {
     :line(line) => [line.start, line.end]
-    :circle(circle) => List.filled_by(circle_pieces + 1, piece => {
-      circle.at_angle(tau * F64(piece % circle_pieces) / F64(circle_pieces))
-    })
+    :circle(circle) => circle.outline(tolerance * max_sag)
   }
 }
 
-fn Line.distance_to(self, position: Position) -> F64 {
+internal fn Line.distance_to(self, position: Position) -> F64 {
   span = @end - @start
   offset = position - @start
   if offset.dot(span) <= 0.0 { return offset.length() }
@@ -85,6 +90,13 @@ fn Line.is_traced_by(self, ink: [Point], tolerance: F64) -> Bool {
 
 fn Circle.at_angle(self, angle: F64) -> Position {
   @center + vec2(angle.cos(), angle.sin()) * @radius
+}
+
+// Each of n pieces cuts in by radius * (1 - cos(pi / n)), which is under radius * (pi / n)² / 2.
+fn Circle.outline(self, sag: F64) -> List<Position> {
+  wanted = pi * (@radius / (2.0 * sag)).sqrt()
+  pieces = wanted.ceil().to_int_clamped(min_circle_pieces, max_circle_pieces)
+  List.filled_by(pieces + 1, piece => @at_angle(tau * F64(piece % pieces) / F64(pieces)))
 }
 
 // A place on the ink, and its angle about a circle's center, counting whole turns.

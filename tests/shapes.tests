@@ -1,7 +1,7 @@
 import ink { Offer, Options, Sample, Stroke }
 import vectors { vec2 }
 import ./hand {
-  Move, Spot, around, distance_to_path, sample_at, scribble, shaken, stroke_of, through,
+  Move, Spot, around, distance_to_path, largest, sample_at, scribble, shaken, stroke_of, through,
 }
 
 // What's offered after the pen has been silent for a while.
@@ -114,20 +114,19 @@ fn filled_in(path: [Spot]) -> List<Spot> {
 }
 
 // Measures both ways between the two drawings, with none of the package's geometry.
-fn expect_close_if_offered(samples: [Sample], tolerance: F64, slack: F64) {
+fn expect_close_if_offered(samples: [Sample], tolerance: F64) {
   options = Options { shape_tolerance: tolerance }
   offer = offer_for(samples, options) else return
   outline = offer.points.map(point => point.position())
   drawn = stroke_of(samples, options).finish().map(point => point.position())
-  limit = tolerance + slack
-  expect samples.all(sample => distance_to_path(sample.position(), outline) <= limit)
-  expect filled_in(drawn).all(spot => distance_to_path(spot, outline) <= limit)
-  expect filled_in(outline).all(spot => distance_to_path(spot, drawn) <= limit)
+  expect samples.all(sample => distance_to_path(sample.position(), outline) <= tolerance)
+  expect filled_in(drawn).all(spot => distance_to_path(spot, outline) <= tolerance)
+  expect filled_in(outline).all(spot => distance_to_path(spot, drawn) <= tolerance)
 }
 
 test "whatever is offered for a scribble is close to it" (moves: List<Move>, tolerance: u8) {
   if moves.is_empty() { return }
-  expect_close_if_offered(scribble(moves), 0.5 + F64(tolerance), slack: 1e-4)
+  expect_close_if_offered(scribble(moves), 0.5 + F64(tolerance))
 }
 
 test "whatever is offered for a rough loop is close to it" (
@@ -137,5 +136,39 @@ test "whatever is offered for a rough loop is close to it" (
   shake: u8,
 ) {
   loop_samples = around(10.0 + F64(radius), 0.9 + F64(turns) / 1000.0, 3 + Int(steps) % 40)
-  expect_close_if_offered(shaken(loop_samples, F64(shake) / 40.0), 8.0, slack: 0.011)
+  expect_close_if_offered(shaken(loop_samples, F64(shake) / 40.0), 8.0)
+}
+
+test "a large circle's points keep to a fine tolerance" {
+  samples = around(3000.0, 1.0, 3600, 1ms)
+  offer = offer_for(samples, Options { shape_tolerance: 0.05 }) else panic("no offer")
+  outline = offer.points.map(point => point.position())
+  expect largest(samples.map(sample => distance_to_path(sample.position(), outline))) <= 0.05
+}
+
+// The least tolerance that brings an offer, to within a millionth.
+fn tightest_tolerance(samples: [Sample]) -> F64 {
+  var refused = 0.0, offered = 8.0
+  expect offer_for(samples, Options { shape_tolerance: offered }) is not none
+  while offered - refused > 1e-6 {
+    between = (refused + offered) / 2.0
+    if offer_for(samples, Options { shape_tolerance: between }) is none {
+      refused = between
+    } else {
+      offered = between
+    }
+  }
+
+  offered
+}
+
+test "a shape that only just fits is still within the tolerance" {
+  seed = each(0..6)
+  samples = each(
+    shaken(around(60.0, 1.0, 40), 2.0, seed),
+    shaken(around(60.0, -0.97, 40), 0.5, seed),
+    shaken(through([(0.0, 0.0), (120.0, 160.0)], 600.0), 2.0, seed),
+  )
+
+  expect_close_if_offered(samples, tightest_tolerance(samples))
 }
