@@ -5,6 +5,9 @@
 
 pub module
 
+// A panic would cost the user their stroke.
+must not panic
+
 import ./src/fitting
 import ./src/options
 import ./src/outline
@@ -68,6 +71,7 @@ pub fn Stroke.add(edit self, batch: [Sample]) -> List<Point> fails BadSample {
   claim if succeeds { identical(@samples, old @samples + batch) }
   claim identical(@options, old @options)
   claim prediction.tip never called
+  claim terminates
 
   for index, sample in batch {
     previous = if index == 0 { @samples.last() } else { batch[index - 1] }
@@ -86,6 +90,8 @@ pub fn Stroke.add(edit self, batch: [Sample]) -> List<Point> fails BadSample {
 // Returns what to draw for this frame. `now` is on the samples' clock, and may be a little behind
 // the last of them.
 pub fn Stroke.preview(self, now: Duration) -> Preview {
+  claim terminates
+
   // All that finishing adds to the settled points is the tail without its predicted points.
   claim result.predicted <= result.tail.size
   claim if @finish() returns whole {
@@ -119,6 +125,8 @@ fn Stroke.offer(self, now: Duration) -> Offer? {
 pub fn Stroke.finish(self) -> List<Point> {
   claim result.size >= @settled.size and identical(result[..@settled.size], @settled)
   claim prediction.tip never called
+  claim never panics
+  claim terminates
 
   @settled + @tracer.remainder()
 }

@@ -11,6 +11,9 @@ import ./pen { Point, Position }
 const max_bulge = 1.0 / 3.0
 const flatness = 0.01
 
+// This is enough for two handles at their limit. Only rounding, in a huge leap, could ask for more.
+const max_pieces = (2.0 * max_bulge / flatness).sqrt().ceil().to_int_clamped()
+
 // A handle is the offset from a knot to the control point that follows it. The control point
 // before it is as far the other way. A pinned knot's handle is zero, which lets the ink turn there.
 data Joint { knot: Knot, handle: Position }
@@ -54,8 +57,7 @@ fn Curve.draw_to(edit self, to: Joint, options: Options, edit points: List<Point
     chord = to.knot.position - from.knot.position
     direction = chord.normalize_or_zero()
     bulge = from.handle.cross(direction).abs() + to.handle.cross(direction).abs()
-    pieces = (bulge / (flatness * options.smoothing)).sqrt().ceil().to_int()
-      else panic("a handle's bulge is limited")
+    pieces = (bulge / (flatness * options.smoothing)).sqrt().ceil().to_int_clamped(1, max_pieces)
 
     for piece in 1..pieces {
       t = F64(piece) / F64(pieces)

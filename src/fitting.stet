@@ -87,6 +87,8 @@ fn length_around(ink: [Point], at: Size) -> F64 {
 
 // The line along which the ink spreads most, cut off level with the ink's two ends.
 fn Spread.line(self, ink: [Point]) -> Line {
+  require not ink.is_empty()
+
   angle = (2.0 * @xy).atan2(@xx - @yy) / 2.0
   axis = vec2(angle.cos(), angle.sin())
   Line {

@@ -57,8 +57,10 @@ fn distance_ahead(earlier: F64, recent: F64, strides: F64) -> F64 {
   (speed - braking * moving / 2.0) * moving
 }
 
-// Where the pen was at a time from the first sample's up to, but not including, the last one's.
+// Where the pen was at an earlier time.
 fn position_at(samples: [Sample], time: Duration) -> Position {
+  require not samples.is_empty(), samples[0].time <= time < samples[samples.size - 1].time
+
   next = samples.partition_point(sample => sample.time <= time)
   before = samples[next - 1]
   after = samples[next]

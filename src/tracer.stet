@@ -22,6 +22,7 @@ pub type Tracer {
   stray: Sample? = none,
   curve: Curve = Curve.new(),
 }
+  claim @inked <= @judged <= @knots.size
 
 pub fn Tracer.new(options: Options) -> Tracer { Tracer { options } }
 
@@ -118,6 +119,9 @@ pub spec fn replay(options: Options, samples: [Sample]) -> Replay? {
 
 // `follow` in a form that a claim can call.
 pub fn Tracer.followed(self, sample: Sample) -> (Tracer, List<Point>)? {
+  claim never panics
+  claim terminates
+
   var tracer = copy self
   points = tracer.follow(sample)
   (tracer, points)
