@@ -97,3 +97,8 @@ pub fn distance_to_path(spot: Spot, path: [Spot]) -> F64 {
 
   nearest
 }
+
+// Eight places on each of the lines that join the spots.
+pub fn filled_in(path: [Spot]) -> List<Spot> {
+  List.filled_by(8 * (path.size - 1), at => path[at / 8].mix(path[at / 8 + 1], F64(at % 8) / 8.0))
+}

@@ -1,7 +1,8 @@
 import ink { Offer, Options, Sample, Stroke }
 import vectors { vec2 }
 import ./hand {
-  Move, Spot, around, distance_to_path, largest, sample_at, scribble, shaken, stroke_of, through,
+  Move, Spot, around, distance_to_path, filled_in, largest, sample_at, scribble, shaken, stroke_of,
+  through,
 }
 
 // What's offered after the pen has been silent for a while.
@@ -106,11 +107,6 @@ test "a shape has the stroke's mean width, however long the pen lingers" {
   }
 
   expect offer_for(samples) is some(offer) and offer.points[0].width.is_near(2.5, 0.01)
-}
-
-// Eight places on each of the lines that join the spots.
-fn filled_in(path: [Spot]) -> List<Spot> {
-  List.filled_by(8 * (path.size - 1), at => path[at / 8].mix(path[at / 8 + 1], F64(at % 8) / 8.0))
 }
 
 // Measures both ways between the two drawings, with none of the package's geometry.
