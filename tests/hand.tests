@@ -102,3 +102,12 @@ pub fn distance_to_path(spot: Spot, path: [Spot]) -> F64 {
 pub fn filled_in(path: [Spot]) -> List<Spot> {
   List.filled_by(8 * (path.size - 1), at => path[at / 8].mix(path[at / 8 + 1], F64(at % 8) / 8.0))
 }
+
+pub fn scaled(samples: [Sample], factor: F64) -> List<Sample> {
+  samples.map(sample => Sample { ..sample, x: sample.x * factor, y: sample.y * factor })
+}
+
+// A few steps of an F64 at the largest coordinate. Options can ask for finer ink than that.
+pub fn rounding(samples: [Sample]) -> F64 {
+  4.0 * F64.epsilon() * largest(samples.map(sample => sample.position().max_abs_component()))
+}

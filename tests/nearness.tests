@@ -3,13 +3,14 @@ import ink { Options, Sample }
 import math { tau }
 import vectors { vec2 }
 import ./hand {
-  Move, around, distance_to_path, filled_in, ink_of, sample_at, scribble, shaken, through,
+  Move, around, distance_to_path, filled_in, ink_of, rounding, sample_at, scaled, scribble, shaken,
+  through,
 }
 
 // The ink has to pass the samples in order, so that one lap can't stand in for another.
 fn expect_passes_each_sample(samples: [Sample], options: Options = Options {}) {
   points = ink_of(samples, options)
-  limit = options.smoothing / 3.0
+  limit = options.smoothing / 3.0 + rounding(samples)
   var reached = 0
   for sample in samples {
     reached += points[reached..].find_where(point => {
@@ -23,7 +24,7 @@ fn expect_follows_pen(samples: [Sample], options: Options = Options {}) {
 
   path = samples.map(sample => sample.position())
   drawn = ink_of(samples, options).map(point => point.position())
-  limit = 0.6 * options.smoothing
+  limit = 0.6 * options.smoothing + rounding(samples)
   expect filled_in(path).all(spot => distance_to_path(spot, drawn) <= limit)
   expect filled_in(drawn).all(spot => distance_to_path(spot, path) <= limit)
 }
@@ -31,6 +32,17 @@ fn expect_follows_pen(samples: [Sample], options: Options = Options {}) {
 test "any scribble and its ink are near each other" (moves: List<Move>) {
   if moves.is_empty() { return }
   expect_follows_pen(scribble(moves))
+}
+
+test "they're as near with any options" (moves: List<Move>, options: Options, zoom: i8) {
+  if moves.is_empty() { return }
+  samples = scribble(moves)
+  expect_follows_pen(samples, options)
+
+  // Most options dwarf a scribble or are lost in it, so this brings the two to a like size.
+  factor = options.smoothing / 12.0 * 2.0.pow(F64(zoom) / 32.0)
+  resized = scaled(samples, factor).filter(sample => sample.position().max_abs_component() <= 1e12)
+  if not resized.is_empty() { expect_follows_pen(resized, options) }
 }
 
 test "a spike of one sample isn't lost" {

@@ -1,6 +1,6 @@
 import ink { Options, Point, Sample, Stroke }
 import vectors { vec2 }
-import ./hand { Move, Spot, around, sample_at, scribble, shaken, stroke_of, through }
+import ./hand { Move, Spot, around, rounding, sample_at, scribble, shaken, stroke_of, through }
 
 // The predicted points, a given time after the last sample.
 fn tip_after(samples: [Sample], wait: Duration = 0s, options: Options = Options {}) -> List<Point> {
@@ -10,6 +10,17 @@ fn tip_after(samples: [Sample], wait: Duration = 0s, options: Options = Options 
 
 fn tip_end(samples: [Sample], options: Options = Options {}) -> Spot {
   tip_after(samples, 0s, options).last()?.position() else panic("there's no tip")
+}
+
+// Measured along the tip, from the last sample.
+fn tip_length(samples: [Sample], options: Options) -> F64 {
+  var length = 0.0, from = samples[samples.size - 1].position()
+  for point in tip_after(samples, 0s, options) {
+    length += (point.position() - from).length()
+    from = point.position()
+  }
+
+  length
 }
 
 fn line_at(speed: F64) -> List<Sample> { through([(0.0, 0.0), (200.0, 0.0)], speed) }
@@ -26,6 +37,26 @@ test "the tip follows a curve" {
 
 test "a very fast pen's tip is cut short" {
   expect (tip_end(line_at(5000.0)) - vec2(224.0, 0.0)).length() < 1e-6
+}
+
+test "the caller sets where the tip is cut" {
+  max_tip_length = each(0.01, 5.0, 79.0, 500.0)
+  options = Options { max_tip_length, prediction: 1s }
+  expect (tip_end(line_at(5000.0), options) - vec2(200.0 + max_tip_length, 0.0)).length() < 1e-6
+
+  arc = around(60.0, 0.5, 10)
+  expect tip_length(arc, options).is_near(max_tip_length, 1e-6)
+}
+
+test "no tip is too long, with any options" (moves: List<Move>, options: Options, wait: u8) {
+  for samples in [scribble(moves), around(60.0, 0.5, 3 + moves.size, 100us * Int(wait))] {
+    if samples.is_empty() { continue }
+    limit = options.max_tip_length * (1.0 + 1e-14) + rounding(samples)
+    expect tip_length(samples, options) <= limit
+
+    // Many options give no tip at all, or one that's short anyway.
+    expect tip_length(samples, Options { ..options, still_radius: 1e-9, prediction: 1h }) <= limit
+  }
 }
 
 test "a braking pen's tip barely passes where it stops" {

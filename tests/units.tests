@@ -1,0 +1,51 @@
+// No length is built into the package, so what the other tests show in pixels holds in any units.
+import ink { Options, Point, Sample }
+import ./hand { Move, around, scaled, scribble, shaken, stroke_of, through }
+
+fn defaults_times(factor: F64) -> Options {
+  defaults = Options {}
+  Options {
+    min_width: defaults.min_width * factor,
+    max_width: defaults.max_width * factor,
+    smoothing: defaults.smoothing * factor,
+    max_tip_length: defaults.max_tip_length * factor,
+    still_radius: defaults.still_radius * factor,
+    shape_tolerance: (defaults.shape_tolerance else panic("offers are on by default")) * factor,
+  }
+}
+
+fn points_times(points: [Point], factor: F64) -> List<Point> {
+  points.map(point => Point {
+    x: point.x * factor,
+    y: point.y * factor,
+    width: point.width * factor,
+  })
+}
+
+// The factor has to be a power of two. That changes no rounding, so the results match exactly.
+fn expect_same_when_scaled(samples: [Sample], factor: F64) {
+  last = samples.last() else return
+  stroke = stroke_of(samples)
+  other = stroke_of(scaled(samples, factor), defaults_times(factor))
+  expect other.settled == points_times(stroke.settled, factor)
+  for now in [last.time, last.time + 1s] {
+    preview = stroke.preview(now)
+    expect other.preview(now).tail == points_times(preview.tail, factor)
+    expect other.preview(now).offer?.points
+      == preview.offer.map(offer => points_times(offer.points, factor))
+  }
+}
+
+test "any scribble is the same in other units" (moves: List<Move>) {
+  expect_same_when_scaled(scribble(moves), 1.0 / 1024.0)
+}
+
+test "tips, corners, lines and circles are the same in other units" {
+  samples = each(
+    through([(0.0, 0.0), (300.0, 100.0)], 3000.0),
+    through([(0.0, 0.0), (80.0, 0.0), (80.0, 8.0), (0.0, 60.0)], 100.0),
+    around(60.0, 0.98, 30),
+  )
+
+  expect_same_when_scaled(shaken(samples, 1.0), each(1.0 / 1024.0, 1024.0))
+}
