@@ -14,6 +14,7 @@
 
 ## Other rules
 - A corner is an abrupt turn of 65° or more, or of 90° in writing that's smaller than `smoothing`. Gentler ones are rounded a little.
+- A turn is measured after close samples are merged, which can blunt it. So a slow pen's corner can take 70°, or 105° in writing that's two thirds of `smoothing`. At about half of `smoothing` or less, even a sharper one may be rounded.
 - Smoothing is halved at a speed of one `smoothing` length in 40 ms, which is 300 units a second by default.
 - Points settle by distance and not by time, about two `smoothing` lengths behind the pen. So the tail stays provisional while the pen rests.
 - Ink points don't match samples one for one. Samples closer together than a twelfth of `smoothing` are merged, keeping the hardest pressure, and sparse ones get points on a curve between them.

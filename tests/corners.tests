@@ -1,6 +1,6 @@
-import ink { Point, Sample }
+import ink { Options, Point, Sample }
 import vectors { vec2 }
-import ./hand { Spot, around, distance_to_path, ink_of, largest, sample_at, shaken, through }
+import ./hand { Spot, around, distance_to_path, ink_of, largest, sample_at, shaken, through, turns }
 
 // Goes along the x axis to the origin, and then turns by the given angle.
 fn bent_line(degrees: F64, speed: F64) -> List<Sample> {
@@ -12,13 +12,16 @@ fn miss(points: [Point], spot: Spot) -> F64 {
   distance_to_path(spot, points.map(point => point.position()))
 }
 
-// The angle in degrees that the ink turns through at each of its points.
-fn turns(points: [Point]) -> List<F64> {
-  List.filled_by(points.size - 2, at => {
-    arriving = points[at + 1].position() - points[at].position()
-    leaving = points[at + 2].position() - points[at + 1].position()
-    arriving.cross(leaving).abs().atan2(arriving.dot(leaving)).to_degrees()
-  })
+// Has ten turns of the given angle.
+fn zigzag(side: F64, degrees: F64, speed: F64) -> List<Sample> {
+  slope = degrees.to_radians() / 2.0
+  tooth = vec2(slope.cos(), slope.sin()) * side
+  through(List.filled_by(12, at => (tooth.x * F64(at), tooth.y * F64(at % 2))), speed)
+}
+
+// A rounded turn is spread over several points, so this only finds those that were kept.
+fn sharp_turns(samples: [Sample], options: Options = Options {}) -> List<F64> {
+  turns(ink_of(samples, options)).filter(turn => turn > 55.0)
 }
 
 test "a sharp corner is kept, with straight sides, at any speed" {
@@ -28,6 +31,42 @@ test "a sharp corner is kept, with straight sides, at any speed" {
 
   path = samples.map(sample => sample.position())
   expect largest(points.map(point => distance_to_path(point.position(), path))) < 1e-9
+}
+
+test "a turn of just over 65° is a corner, and one of just under is rounded" {
+  side = each(1.0, -1.0)
+  speed = each(150.0, 400.0, 3000.0)
+  expect sharp_turns(bent_line(65.1 * side, speed)) is [turn] and turn.is_near(65.1, 1e-6)
+  expect sharp_turns(bent_line(64.9 * side, speed)).is_empty()
+}
+
+test "in small writing, a turn of just over 90° is a corner, and one of just under is rounded" {
+  side = each(6.5, 8.0, 10.0)
+  speed = each(170.0, 400.0)
+  kept = sharp_turns(zigzag(side, 90.1, speed))
+  expect kept.size == 10 and kept.all(turn => turn.is_near(90.1, 1e-6))
+  expect sharp_turns(zigzag(side, 89.9, speed)).is_empty()
+}
+
+test "writing is small if its sides are shorter than the smoothing" {
+  speed = each(170.0, 400.0)
+  expect sharp_turns(zigzag(12.1, 65.1, speed)).size == 10
+  expect sharp_turns(zigzag(11.9, 65.1, speed)).is_empty()
+}
+
+// The sample at the very point of the turn may be merged into the one before it.
+test "a slow pen's corner can take 70°, or 105° in small writing" {
+  speed = each(7.0, 30.0, 60.0, 100.0)
+  expect sharp_turns(bent_line(70.0, speed)).size == 1
+  expect sharp_turns(bent_line(64.9, speed)).is_empty()
+  expect sharp_turns(zigzag(8.0, 105.0, speed)).size == 10
+  expect sharp_turns(zigzag(8.0, 89.9, speed)).is_empty()
+}
+
+test "writing under half the smoothing loses its corners, until the smoothing is lowered" {
+  samples = zigzag(5.0, 120.0, each(30.0, 400.0))
+  expect sharp_turns(samples).is_empty()
+  expect sharp_turns(samples, Options { smoothing: 4.0 }).size == 10
 }
 
 test "a very slow corner is kept to within the spacing of the knots" {

@@ -111,3 +111,12 @@ pub fn scaled(samples: [Sample], factor: F64) -> List<Sample> {
 pub fn rounding(samples: [Sample]) -> F64 {
   4.0 * F64.epsilon() * largest(samples.map(sample => sample.position().max_abs_component()))
 }
+
+// The angle in degrees that the ink turns through at each of its points.
+pub fn turns(points: [Point]) -> List<F64> {
+  List.filled_by(points.size - 2, at => {
+    arriving = points[at + 1].position() - points[at].position()
+    leaving = points[at + 2].position() - points[at + 1].position()
+    arriving.cross(leaving).abs().atan2(arriving.dot(leaving)).to_degrees()
+  })
+}
