@@ -1,6 +1,8 @@
 # Notes
 
 ## Open questions
+- **Should a pen count as still if it stays within `still_radius` of any one spot?** Today that spot has to be the latest sample, so a wide tremor makes the offer flicker (README.md, Limits). Measuring from the middle would steady it, but a pen that drifts twice as fast would then count as paused. That loosens rule 4, so it's left as it is.
+- **Which matters more: a large tremor or small writing?** A tremor of height 3 has about the size and rhythm of a small zigzag, so SPEC.md's "smooths more at low speed" and "preserves sharp corners" conflict there. The corners win, unless the caller raises `smoothing`.
 - **What does a shape have to fit: the samples or the smoothed ink?** SPEC.md doesn't say, so it has to fit both, and the ink has to cover the whole shape too.
 - **Who turns the stroke into a shape?** SPEC.md says both "straightening" and "offers". The package only offers, and the caller decides, since a signature must never be replaced.
 

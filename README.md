@@ -40,13 +40,19 @@ Draw points by joining each to the next with round ends. A tap is a single point
 | `smoothing` | 12 | How far around each point a slow stroke is averaged. Lower it for tiny writing. |
 | `prediction` | 16ms | How far past the last sample the tip looks. `0s` turns it off. |
 | `max_tip_length` | 24 | The longest that the tip gets |
-| `still_radius` | 4 | How far a pen may tremble and still count as still |
+| `still_radius` | 4 | How far a pen may tremble, from one side to the other, and still count as still |
 | `hold_time` | 500ms | How long a pause brings an offer |
 | `shape_tolerance` | 8 | How far a shape may be from what was drawn. `none` turns offers off, as a signature needs. |
 
 Lengths are in your samples' units, and the defaults suit CSS pixels. Set them as in `Stroke.new(ink.Options { shape_tolerance: none })`.
 
 A frame takes under a millisecond, however long the stroke is. During a pause, each preview also fits the whole stroke, which takes about 0.04 ms for every 1,000 samples.
+
+## Limits
+The defaults suit a tremor of up to about 1.4 units each way. These figures are for a simulated one of 8 to 9 Hz along both axes, whose height is how far it goes each way (tests/tremor.tests).
+
+- **A large tremor is taken for small writing.** Up to a height of 2, a line drawn at 20 units a second keeps under 15% of its wobble, and has no kinks. At a height of 3, the swings are kept as corners. That line then keeps about three quarters of its wobble, in hundreds of sharp kinks, which is worse than the half or so that's kept at 100 units a second. A `smoothing` of 24 steadies it, but rounds small writing more.
+- **A wide tremor makes an offer flicker.** Stillness is measured from the latest sample, and not from the middle of the tremor. With the default `still_radius`, an offer is steady up to a height of 1.4. At 2 it comes or goes about 30 times a second, and at 3 it never comes. Set `still_radius` to three times the height.
 
 ## The demo
 demo/main.stet draws four shaky strokes, and prints a picture of them before, during and after.

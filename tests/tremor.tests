@@ -1,0 +1,91 @@
+// A hand's tremor is a rhythm, which is harder to tell from drawing than noise is. The tests whose
+// titles begin with "limit" mark what README.md lists under Limits, so change the two together.
+import ink { Options, Point, Sample }
+import math { tau }
+import vectors { vec2 }
+import ./hand { ink_of, largest, sample_at, stroke_of, through, turns }
+
+// Sways the pen by up to `height` along each axis, at 8.3 Hz in x and 9.4 Hz in y.
+fn with_tremor(samples: [Sample], height: F64) -> List<Sample> {
+  samples.map(sample => Sample {
+    ..sample,
+    x: sample.x + height * (8.3 * tau * sample.time.float_seconds()).sin(),
+    y: sample.y + height * (9.4 * tau * sample.time.float_seconds()).sin(),
+  })
+}
+
+// The middle of the ink for a line along the x axis.
+fn trembling_line(height: F64, speed: F64, options: Options = Options {}) -> List<Point> {
+  samples = with_tremor(through([(0.0, 0.0), (300.0, 0.0)], speed), height)
+  ink_of(samples, options).filter(point => 30.0 < point.x < 270.0)
+}
+
+// The part of the tremor that's left in the ink, by root mean square.
+fn wobble_kept(points: [Point], height: F64) -> F64 {
+  var squares = 0.0
+  for point in points { squares += point.y * point.y }
+  (2.0 * squares / F64(points.size)).sqrt() / height
+}
+
+fn kinks(points: [Point]) -> Int { turns(points).count(turn => turn > 65.0) }
+
+test "a tremor of up to 2 leaves no kinks, and is smoothed most in a slow line" {
+  height = each(0.5, 1.0, 2.0)
+  slow = trembling_line(height, 20.0)
+  medium = trembling_line(height, 100.0)
+  fast = trembling_line(height, 300.0)
+  expect wobble_kept(slow, height) < 0.15 and wobble_kept(medium, height) < 0.4
+  expect wobble_kept(fast, height) > 0.8
+  expect kinks(slow) == 0 and kinks(medium) == 0 and kinks(fast) == 0
+}
+
+test "limit: a tremor of 3 is taken for small writing, most of all in a slow line" {
+  slow = trembling_line(3.0, 20.0)
+  expect 0.7 < wobble_kept(slow, 3.0) < 0.8 and 200 < kinks(slow) < 250
+
+  medium = trembling_line(3.0, 100.0)
+  expect 0.45 < wobble_kept(medium, 3.0) < 0.6 and 0 < kinks(medium) < 15
+}
+
+test "twice the smoothing steadies a tremor of 3" {
+  (speed, most_kept) = each((20.0, 0.05), (100.0, 0.4))
+  points = trembling_line(3.0, speed, Options { smoothing: 24.0 })
+  expect wobble_kept(points, 3.0) < most_kept and kinks(points) == 0
+}
+
+test "the ink never sways further than the hand" {
+  height = each(1.0, 2.5, 3.0, 6.0)
+  points = trembling_line(height, each(20.0, 100.0, 300.0))
+  expect largest(points.map(point => point.y.abs())) <= height
+}
+
+// Draws a line and holds the pen for 3 seconds. Returns each time that the offer comes or goes,
+// counted from the start of the hold.
+fn offer_changes(height: F64, options: Options = Options {}) -> List<Duration> {
+  var stroke = stroke_of(through([(0.0, 0.0), (200.0, 0.0)], 1000.0), options)
+  var changes = List<Duration>(), was_offered = false
+  rest = List.filled_by(375, at => sample_at(vec2(200.0, 0.0), 200ms + 8ms * at))
+  for sample in with_tremor(rest, height) {
+    _ = stroke.add([sample])
+    is_offered = stroke.preview(sample.time).offer is not none
+    if is_offered != was_offered { changes.push(sample.time - 200ms) }
+    was_offered = is_offered
+  }
+
+  changes
+}
+
+// A tremor swings across 2.83 times its height, on the diagonal.
+test "an offer comes on time and stays, if the still radius covers the tremor's whole swing" {
+  expect offer_changes(1.4) == [504ms]
+  expect offer_changes(2.0, Options { still_radius: 6.0 }) == [504ms]
+
+  // This radius takes in the line's last step of 8 too, so the pause starts a sample sooner.
+  expect offer_changes(3.0, Options { still_radius: 9.0 }) == [496ms]
+}
+
+test "limit: with a wider swing the offer flickers, or never comes" {
+  expect offer_changes(1.5).size > 1
+  expect 70 < offer_changes(2.0).size < 85
+  expect offer_changes(3.0).is_empty()
+}
