@@ -64,6 +64,7 @@ demo/main.stet draws four shaky strokes, and prints a picture of them before, du
 - Settled points never change. `add` only appends to them, returns exactly what it appended, and the finished stroke begins with them.
 - The same samples and options give bit-for-bit the same settled points and finished stroke, however they're batched and whenever you preview (proved.stet).
 - Neither `add` nor `finish` runs the predictor, and the finished stroke is exactly the settled points and then the tail without its predicted points.
+- The finished stroke starts exactly at the first sample, and ends exactly at the last.
 - A batch is refused exactly when it has a bad sample, and then the stroke is unchanged.
 - A shape is only offered after a pause of the hold time.
 
@@ -73,5 +74,5 @@ A shape is only offered if every sample and every point of the ink is within the
 ## What's only tested
 - That the ink covers the whole of an offered shape, that an offer's points follow its shape, and that good lines and circles do get offered.
 - That slow strokes are smoothed more, corners stay sharp, and the tip is short and near where the pen goes next.
-- That the ink starts and ends at the pen, stays within 0.6 times `smoothing` of its path, and has widths in range.
+- That the ink stays within 0.6 times `smoothing` of the pen's path, and has widths in range.
 - That no accepted samples or options give a point that isn't finite.

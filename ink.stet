@@ -56,6 +56,13 @@ pub type Stroke {
     some(tracer.Replay { tracer: @tracer, settled: @settled }),
   )
 
+  // The tracer keeps track of both ends of the pen's path.
+  claim if @samples.first() is some(first) and @samples.last() is some(last) {
+    @tracer.begins_at(first.position(), @settled)
+      and @tracer.is_holding_back()
+      and identical(@tracer.pen(), some(last.position()))
+  }
+
 pub fn Stroke.new(options: Options = Options {}) -> Stroke {
   claim identical(result.options, options) and result.samples.is_empty()
 
@@ -124,6 +131,8 @@ fn Stroke.offer(self, now: Duration) -> Offer? {
 // last sample.
 pub fn Stroke.finish(self) -> List<Point> {
   claim result.size >= @settled.size and identical(result[..@settled.size], @settled)
+  claim if @samples.first() is some(first) { pen.starts_at(result, first.position()) }
+  claim if @samples.last() is some(last) { pen.ends_at(result, last.position()) }
   claim prediction.tip never called
   claim never panics
   claim terminates

@@ -27,6 +27,8 @@ pub type Curve {
 
 pub fn Curve.new() -> Curve { Curve {} }
 
+pub spec fn Curve.is_blank(self) -> Bool { @drawn is none }
+
 // Takes the next knot, and adds to `points` as much of the curve as is now known. The first and
 // last knots of a stroke have to be pinned.
 pub fn Curve.extend(edit self, knot: Knot, options: Options, edit points: List<Point>) {

@@ -63,3 +63,16 @@ pub spec fn can_follow(previous: Sample?, batch: [Sample]) -> Bool {
       }
   }
 }
+
+pub spec fn starts_at(points: [Point], position: Position) -> Bool {
+  points.first() is some(first) and is_same_place(first.position(), position)
+}
+
+pub spec fn ends_at(points: [Point], position: Position) -> Bool {
+  points.last() is some(last) and is_same_place(last.position(), position)
+}
+
+// `==` alone would leave each proof to rule out NaN, and `identical` alone tells 0 from -0.
+pub spec fn is_same_place(one: Position, other: Position) -> Bool {
+  identical(one, other) or one == other
+}

@@ -5,7 +5,7 @@ import ./corners
 import ./curve { Curve }
 import ./knots { Knot, arm_end, max_arm_knots }
 import ./options { Options }
-import ./pen { Point, Sample }
+import ./pen { Point, Position, Sample, ends_at, starts_at }
 import ./smoothing
 
 // Knots are at least this part of the smoothing radius apart.
@@ -28,6 +28,11 @@ pub fn Tracer.new(options: Options) -> Tracer { Tracer { options } }
 
 // Follows the pen to one more sample, and returns the points that this settles.
 pub fn Tracer.follow(edit self, sample: Sample) -> List<Point> {
+  claim if (old @knots).is_empty() or (old self).is_holding_back() { @is_holding_back() }
+  claim if (old self).is_blank() {
+    @begins_at((old @knots).first()?.position else sample.position(), result)
+  }
+
   if edit @knots.last() is some(last)
       and (sample.position() - last.position).length() < @options.smoothing * knot_spacing {
     // Pressing harder on one spot spreads the ink, and easing off doesn't take it back.
@@ -45,6 +50,9 @@ pub fn Tracer.follow(edit self, sample: Sample) -> List<Point> {
 
 // The points that are still held back, as they would be if the pen lifted now.
 pub fn Tracer.remainder(self) -> List<Point> {
+  claim if @is_holding_back() { @pen() is some(pen) and ends_at(result, pen) }
+  claim if @is_blank() and @knots.first() is some(first) { starts_at(result, first.position) }
+
   var lifted = copy self
   lifted.lift()
 }
@@ -78,6 +86,9 @@ fn Tracer.has_arm_before(self, at: Size, limit: Int) -> Bool {
 
 fn Tracer.pin_corners(edit self, known: Int) {
   require known <= @knots.size
+  claim every at, knot in old @knots {
+    identical(@knots[at].position, knot.position) and (@knots[at].is_pinned or not knot.is_pinned)
+  }
 
   while @has_arm_before(@judged, known) {
     if corners.is_corner(@knots, @judged, @options.smoothing) { @knots[@judged].is_pinned = true }
@@ -86,6 +97,10 @@ fn Tracer.pin_corners(edit self, known: Int) {
 }
 
 fn Tracer.ink_judged_knots(edit self) -> List<Point> {
+  claim if old @inked < @judged == @knots.size and @knots.last() is some(last) and last.is_pinned {
+    ends_at(result, last.position)
+  }
+
   var points = List<Point>()
   while @has_arm_before(@inked, @judged) {
     knot = smoothing.smoothed(@knots, @inked, @options.smoothing)
@@ -106,6 +121,26 @@ fn Tracer.forget_old_knots(edit self) {
 }
 
 // The rest of this file is only for proofs.
+
+// Where the latest sample was.
+pub spec fn Tracer.pen(self) -> Position? { @stray?.position() else @knots.last()?.position }
+
+// Whether the last knot is still open, so that lifting the pen can end the ink on it.
+pub spec fn Tracer.is_holding_back(self) -> Bool { @judged < @knots.size }
+
+// Whether nothing has been inked yet.
+pub spec fn Tracer.is_blank(self) -> Bool {
+  @inked == 0 and @curve.is_blank() and (@knots.is_empty() or @knots[0].is_pinned)
+}
+
+// Whether the ink so far starts at the position, or will once there is some.
+pub spec fn Tracer.begins_at(self, position: Position, settled: [Point]) -> Bool {
+  if settled.is_empty() {
+    @is_blank() and identical(@knots.first()?.position, some(position))
+  } else {
+    starts_at(settled, position)
+  }
+}
 
 pub spec data Replay { tracer: Tracer, settled: List<Point> }
 
