@@ -1,4 +1,4 @@
-import ink { Offer, Options, Sample, Stroke }
+import ink { Circle, Line, Offer, Options, Sample, Shape, Stroke }
 import vectors { vec2 }
 import ./hand {
   Move, Spot, around, distance_to_path, filled_in, largest, sample_at, scribble, shaken, stroke_of,
@@ -65,6 +65,19 @@ test "a dot, a blot, a corner and a scratching out are no shape" {
   expect offer_for(through([(0.0, 0.0), (100.0, 0.0), (0.0, 2.0), (100.0, 4.0)], 200.0)) is none
 }
 
+test "a shape has to be over twice as wide as both the tolerance and the still radius" {
+  options = each(Options { shape_tolerance: 10.0 }, Options { still_radius: 10.0 })
+  (width, is_offered) = each((19.9, false), (20.1, true))
+  expect (offer_for(through([(0.0, 0.0), (width, 0.0)], 200.0), options) is not none) == is_offered
+  expect (offer_for(around(width / 2.0, 1.0, 40, 1us), options) is not none) == is_offered
+}
+
+test "a line may double back by the tolerance, and no more" {
+  (back, is_offered) = each((7.9, true), (8.1, false))
+  samples = through([(0.0, 0.0), (100.0, 0.0), (100.0 - back, 0.0), (200.0, 0.0)], 400.0)
+  expect (offer_for(samples) is not none) == is_offered
+}
+
 test "a held loop becomes a closed circle, wherever it is" {
   center = each(vec2(0.0, 0.0), vec2(300.0, -50.0), vec2(9e11, -9e11))
   samples = shaken(around(60.0, each(1.0, -1.0, 0.98, 1.3, 2.0), 200), 1.5)
@@ -109,6 +122,21 @@ test "a shape has the stroke's mean width, however long the pen lingers" {
   expect offer_for(samples) is some(offer) and offer.points[0].width.is_near(2.5, 0.01)
 }
 
+// The claims about the tolerance share these two formulas with the code.
+test "the distance to a line agrees with a separate formula" (places: [(i8, i8); 3]) {
+  spots = places.map(((x, y)) => vec2(F64(x), F64(y)))
+  line: Shape = :line(Line { start: spots[0], end: spots[1] })
+  expect line.distance_to(spots[2]).is_near(distance_to_path(spots[2], spots[..2]), 1e-9)
+}
+
+test "the distance to a circle agrees with a fine polygon's" (x: i8, y: i8, radius: u8) {
+  center = vec2(30.0, -40.0)
+  spot = vec2(F64(x), F64(y))
+  circle: Shape = :circle(Circle { center, radius: F64(radius) })
+  polygon = around(F64(radius), 1.0, 2000).map(sample => center + sample.position())
+  expect circle.distance_to(spot).is_near(distance_to_path(spot, polygon), 0.001)
+}
+
 // Measures both ways between the two drawings, with none of the package's geometry.
 fn expect_close_if_offered(samples: [Sample], tolerance: F64) {
   options = Options { shape_tolerance: tolerance }
@@ -140,6 +168,9 @@ test "a large circle's points keep to a fine tolerance" {
   offer = offer_for(samples, Options { shape_tolerance: 0.05 }) else panic("no offer")
   outline = offer.points.map(point => point.position())
   expect largest(samples.map(sample => distance_to_path(sample.position(), outline))) <= 0.05
+
+  :circle(circle) = offer.shape else panic("not a circle")
+  expect circle.radius - distance_to_path(circle.center, outline) <= 0.01 * 0.05
 }
 
 // The least tolerance that brings an offer, to within a millionth.
