@@ -27,3 +27,17 @@ test "a square of four leaps stays square" {
   places = [(0.0, 0.0), (90.0, 0.0), (90.0, 90.0), (0.0, 90.0), (0.0, 0.0)]
   expect ink_of(through(places, 1e6)).map(point => (point.x, point.y)) == places
 }
+
+test "the width changes steadily between sparse samples" {
+  var samples = around(60.0, 0.5, 6)
+  for at, edit sample in samples { sample.pressure = F64(at) / 6.0 }
+  points = ink_of(samples)
+  expect points.size > 2 * samples.size
+  for at in 1..points.size { expect points[at - 1].width < points[at].width }
+}
+
+test "the widest curves are still drawn in nine pieces" {
+  samples = around(3000.0, 1.0, 12, 0s)
+  points = ink_of(samples).map(point => point.position())
+  expect points.find(samples[5].position()) is some(at) and points[at + 9] == samples[6].position()
+}

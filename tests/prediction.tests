@@ -68,6 +68,11 @@ test "there's no tip just after the pen doubles back" {
   expect tip_after(through([(0.0, 0.0), (200.0, 0.0), (198.0, 0.0)], 1000.0)).is_empty()
 }
 
+test "there's no tip just after a turn of over 90°" {
+  expect tip_after(through([(0.0, 0.0), (200.0, 0.0), (199.0, 15.0)], 1000.0)).is_empty()
+  expect not tip_after(through([(0.0, 0.0), (200.0, 0.0), (201.0, 15.0)], 1000.0)).is_empty()
+}
+
 test "the tip goes away when the reports stop" {
   expect not tip_after(line_at(500.0), each(-5ms, 50ms)).is_empty()
   expect tip_after(line_at(500.0), 51ms).is_empty()

@@ -40,6 +40,25 @@ test "a slow circle keeps its size" {
   expect largest(points.map(point => (point.position().length() - 40.0).abs())) < 0.25
 }
 
+// How far the ink cuts into a circle, which goes by the square of the smoothing's reach.
+fn shrinkage(speed: F64) -> F64 {
+  radius = 600.0 / tau
+  interval = Duration.from_float_seconds(1.2 / speed) else panic("the pen has to move")
+  points = ink_of(around(radius, 1.0, 500, interval))
+  radius - points[points.size / 2].position().length()
+}
+
+test "the smoothing reaches half as far at 300 units a second" {
+  expect (shrinkage(300.0) / shrinkage(0.1)).sqrt().is_near(0.5, 0.02)
+}
+
+test "a steady rise in pressure is kept, right up to both ends" {
+  samples = through([(0.0, 0.0), (60.0, 0.0)], 30.0, 50ms)
+    .map(sample => Sample { ..sample, pressure: sample.x / 60.0 })
+
+  expect ink_of(samples).all(point => point.width.is_near(1.0 + point.x / 20.0, 1e-9))
+}
+
 test "flickering pressure gives an even width" {
   var samples = through([(0.0, 0.0), (300.0, 0.0)], 150.0)
   for at, edit sample in samples {
@@ -53,4 +72,10 @@ test "flickering pressure gives an even width" {
 test "a tap leaves a dot as wide as its hardest press" {
   samples = [0.1, 1.0, 0.1].map(pressure => Sample { x: 5.0, y: 6.0, pressure, time: 0s })
   expect ink_of(samples) == [Point { x: 5.0, y: 6.0, width: 4.0 }]
+}
+
+test "a tap that slips as it lifts keeps its width" {
+  press = Sample { x: 5.0, y: 6.0, pressure: 1.0, time: 0s }
+  slip = Sample { x: 5.5, y: 6.0, pressure: 0.0, time: 8ms }
+  expect ink_of([press, slip]).map(point => point.width) == [4.0, 4.0]
 }
