@@ -65,7 +65,7 @@ demo/main.stet draws four shaky strokes, and prints a picture of them before, du
 - The same samples and options give bit-for-bit the same settled points and finished stroke, however they're batched and whenever you preview (proved.stet).
 - Neither `add` nor `finish` runs the predictor, and the finished stroke is exactly the settled points and then the tail without its predicted points.
 - The finished stroke starts exactly at the first sample, and ends exactly at the last.
-- A batch is refused exactly when it has a bad sample, and then the stroke is unchanged.
+- A batch is refused exactly when it has a bad sample, and then the stroke is unchanged, and the failure has the index of the first bad one.
 - A shape is only offered after a pause of the hold time.
 
 ## What's checked on every call

@@ -73,6 +73,12 @@ pub fn Stroke.new(options: Options = Options {}) -> Stroke {
 // the whole batch is refused and the stroke is left as it was.
 pub fn Stroke.add(edit self, batch: [Sample]) -> List<Point> fails BadSample {
   claim fails == not pen.can_follow(old @samples.last(), batch)
+  claim if fails BadSample { index, .. } {
+    index < batch.size
+      and pen.can_follow(old @samples.last(), batch[..index])
+      and not pen.can_follow(old @samples.last(), batch[..=index])
+  }
+
   claim if fails { identical(self, old self) }
   claim if succeeds { identical(@settled, old @settled + result) }
   claim if succeeds { identical(@samples, old @samples + batch) }
