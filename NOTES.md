@@ -10,9 +10,10 @@
 1. Ink that has settled never moves, and the finished stroke begins with all of it. Only a shape that I accept replaces it.
 2. I get the same settled points however I batch the samples, and whenever I draw my frames.
 3. A predicted point never ends up in my finished stroke.
-4. I'm only offered a shape after a pause, and only one that's within my tolerance of what was drawn.
-5. The ink goes where the pen went: it starts and ends at the pen, keeps its sharp corners and never strays far.
+4. I'm only offered a shape after a pause, and only one that's within my tolerance of what was drawn. That goes for the points that I keep too.
+5. The ink goes where the pen went: it starts and ends at the pen, keeps its sharp corners, never strays far and leaves out no part of the path.
 6. A bad sample is refused, and can't spoil the stroke.
+7. No call crashes or hangs, whatever I draw.
 
 ## Other rules
 - A corner is an abrupt turn of 65° or more, or of 90° in writing that's smaller than `smoothing`. Gentler ones are rounded a little.

@@ -60,19 +60,29 @@ demo/main.stet draws four shaky strokes, and prints a picture of them before, du
     stet build demo/main.stet -o tmp/demo && tmp/demo > tmp/ink.svg
 
 ## What's proved
-- No call panics or runs forever, whatever its samples, options or time. Running out of memory isn't covered.
+- No call panics, and `add`, `preview` and `finish` always come to an end, whatever the samples, options or time. Running out of memory isn't covered.
 - Settled points never change. `add` only appends to them, returns exactly what it appended, and the finished stroke begins with them.
 - The same samples and options give bit-for-bit the same settled points and finished stroke, however they're batched and whenever you preview (proved.stet).
 - Neither `add` nor `finish` runs the predictor, and the finished stroke is exactly the settled points and then the tail without its predicted points.
 - The finished stroke starts exactly at the first sample, and ends exactly at the last.
-- A batch is refused exactly when it has a bad sample, and then the stroke is unchanged, and the failure has the index of the first bad one.
-- A shape is only offered after a pause of the hold time.
+- A batch is refused exactly when it has a bad sample. The stroke is then unchanged, and the failure has the index of the first bad one.
+- A shape is only offered after a pause: the pen has been within `still_radius` of its latest sample for the hold time. Silence counts as staying put.
+
+The proofs don't say where the ink goes between its ends, or that any shape or tip is ever given.
 
 ## What's checked on every call
-A shape is only offered if every sample and every point of the ink is within the tolerance of it, and of the lines through the offer's `points`. It's proved that no offer skips this check. The distance formula that it uses is only tested, against a separate one.
+A shape is only offered if every sample and every point of the ink is within the tolerance of both its `shape` and the lines through its `points`. It's proved that no offer skips these checks. The distance formulas that they use are only tested, against separate ones.
 
 ## What's only tested
-- That the ink covers the whole of an offered shape, that an offer's points follow its shape, and that good lines and circles do get offered.
-- That slow strokes are smoothed more, corners stay sharp, and the tip is short and near where the pen goes next.
-- That the ink stays within 0.6 times `smoothing` of the pen's path, and has widths in range.
-- That no accepted samples or options give a point that isn't finite.
+These are tested on generated strokes, with any options. The lengths allow for the rounding of the coordinates, which is under 1e-15 of the largest.
+- All of the ink is within 0.6 times `smoothing` of the pen's path, and all of that path is as near the ink.
+- The ink passes every sample in order, within a third of `smoothing`, so no larger spike or loop is lost.
+- The tip is no longer than `max_tip_length`.
+- Every point is finite, and its width is in range.
+
+These are tested on examples, or on generated strokes with most options left at their defaults.
+- The ink covers the whole of an offered shape, and keeps within the tolerance between its own points too.
+- An offer's points follow its shape, and good lines and circles do get offered.
+- Slow strokes are smoothed more, within the limits above, and the tip is near where the pen goes next.
+- A turn just over the angles in NOTES.md stays sharp, and one just under is rounded.
+- A stroke comes out the same in other units, if the options are scaled with it.
