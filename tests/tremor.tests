@@ -3,7 +3,7 @@
 import ink { Options, Point, Sample }
 import math { tau }
 import vectors { vec2 }
-import ./hand { ink_of, largest, sample_at, stroke_of, through, turns }
+import ./hand { ink_of, largest, sample_at, shaken, stroke_of, through, turns }
 
 // Sways the pen by up to `height` along each axis, at 8.3 Hz in x and 9.4 Hz in y.
 fn with_tremor(samples: [Sample], height: F64) -> List<Sample> {
@@ -88,4 +88,13 @@ test "limit: with a wider swing the offer flickers, or never comes" {
   expect offer_changes(1.5).size > 1
   expect 70 < offer_changes(2.0).size < 85
   expect offer_changes(3.0).is_empty()
+}
+
+test "a bowed line's offer lasts through a long, trembling hold" {
+  var stroke = stroke_of(through([(0.0, 0.0), (100.0, 13.0), (200.0, 0.0)], 200.0))
+  rest = List.filled_by(1250, at => sample_at(vec2(200.0, 0.0), 2s + 8ms * at))
+  for second in shaken(rest, 1.0).chunks(125) {
+    _ = stroke.add(second)
+    expect stroke.preview(second[0].time).offer is not none
+  }
 }
