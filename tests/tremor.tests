@@ -1,9 +1,9 @@
 // A hand's tremor is a rhythm, which is harder to tell from drawing than noise is. The tests whose
 // titles begin with "limit" mark what README.md lists under Limits, so change the two together.
-import ink { Options, Point, Sample }
+import ink { Offer, Options, Point, Sample }
 import math { tau }
 import vectors { vec2 }
-import ./hand { ink_of, largest, sample_at, shaken, stroke_of, through, turns }
+import ./hand { around, ink_of, largest, sample_at, shaken, stroke_of, through, turns }
 
 // Sways the pen by up to `height` along each axis, at 8.3 Hz in x and 9.4 Hz in y.
 fn with_tremor(samples: [Sample], height: F64) -> List<Sample> {
@@ -96,5 +96,43 @@ test "a bowed line's offer lasts through a long, trembling hold" {
   for second in shaken(rest, 1.0).chunks(125) {
     _ = stroke.add(second)
     expect stroke.preview(second[0].time).offer is not none
+  }
+}
+
+// Stops the pen at one of the samples, where it presses hard and trembles for some reports.
+fn with_rest(samples: [Sample], at: Size, reports: Size, height: F64) -> List<Sample> {
+  stop = samples[at]
+  rest = List.filled_by(reports, report => {
+    Sample { ..stop, pressure: 1.0, time: stop.time + 8ms * report }
+  })
+
+  later = samples[at..].map(sample => Sample { ..sample, time: sample.time + 8ms * reports })
+  samples[..=at] + with_tremor(rest, height) + later
+}
+
+fn held_offer(samples: [Sample]) -> Offer {
+  options = Options { still_radius: 9.0, shape_tolerance: 20.0 }
+  stroke_of(samples, options).preview(1h).offer else panic("no offer")
+}
+
+test "a rest counts for little in a shape, wherever it is and however long" (
+  is_oval: Bool,
+  place: u8,
+  length: u8,
+  height: u8,
+) {
+  samples = if is_oval {
+    around(60.0, 1.0, 100).map(sample => Sample { ..sample, x: sample.x * 1.2 })
+  } else {
+    through([(0.0, 0.0), (200.0, 13.0), (400.0, 0.0)], 500.0)
+  }
+
+  at = (samples.size - 1) * Int(place) / 255
+  rested = held_offer(with_rest(samples, at, 2 * Int(length), 3.0 * F64(height) / 255.0))
+  unbroken = held_offer(samples)
+  expect rested.points.size == unbroken.points.size
+  for index, point in unbroken.points {
+    expect (rested.points[index].position() - point.position()).length() < 1.0
+    expect rested.points[index].width.is_near(point.width, 0.15)
   }
 }
