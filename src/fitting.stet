@@ -22,7 +22,7 @@ pub fn offer(samples: [Sample], ink: [Point], options: Options) -> Offer? {
   }
 
   tolerance = try options.shape_tolerance
-  spread = try Spread.of(ink)
+  spread = try Spread.of(ink, options.still_radius)
 
   // Any blot would fit a shape that's no bigger than the tolerance around it.
   min_extent = 2.0 * max(tolerance, options.still_radius)
@@ -52,11 +52,12 @@ data Spread {
 }
 
 // Returns none if the ink has no length.
-fn Spread.of(ink: [Point]) -> Spread? {
+fn Spread.of(ink: [Point], still_radius: F64) -> Spread? {
   origin = (try ink.first()).position()
+  lengths = lengths_around(ink, still_radius)
   var total = 0.0, offsets = Position.zero(), widths = 0.0
   for at, point in ink {
-    length = length_around(ink, at)
+    length = lengths[at]
     total += length
     offsets += (point.position() - origin) * length
     widths += point.width * length
@@ -65,7 +66,7 @@ fn Spread.of(ink: [Point]) -> Spread? {
   if total == 0.0 { return none }
   var spread = Spread { middle: origin + offsets / total, width: widths / total }
   for at, point in ink {
-    share = length_around(ink, at) / total
+    share = lengths[at] / total
     offset = point.position() - spread.middle
     spread.xx += share * offset.x * offset.x
     spread.xy += share * offset.x * offset.y
@@ -76,13 +77,26 @@ fn Spread.of(ink: [Point]) -> Spread? {
   spread
 }
 
-fn length_around(ink: [Point], at: Size) -> F64 {
-  require at < ink.size
+// The length of ink around each point, leaving out the trembling of a pen at rest. A step only
+// counts for how much further it gets from an anchor, which moves up once the ink has left it.
+fn lengths_around(ink: [Point], still_radius: F64) -> List<F64> {
+  require not ink.is_empty()
+  claim result.size == ink.size
 
-  here = ink[at].position()
-  back = here - ink[max(at - 1, 0)].position()
-  ahead = ink[min(at + 1, ink.size - 1)].position() - here
-  (back.length() + ahead.length()) / 2.0
+  var lengths = List.filled(ink.size, 0.0), anchor = ink[0].position(), furthest = 0.0
+  for at in 1..ink.size {
+    distance = (ink[at].position() - anchor).length()
+    if distance <= furthest { continue }
+    lengths[at - 1] += (distance - furthest) / 2.0
+    lengths[at] += (distance - furthest) / 2.0
+    furthest = distance
+    if distance > still_radius {
+      anchor = ink[at].position()
+      furthest = 0.0
+    }
+  }
+
+  lengths
 }
 
 // The line along which the ink spreads most, cut off level with the ink's two ends.
