@@ -20,6 +20,12 @@ test "the same wave is smoothed more when it's drawn slowly" {
   expect wobble(ink_of(wavy_line(2000.0, 500us))) > 0.85
 }
 
+test "a jittery pen's wave is smoothed more when it's drawn slowly too" {
+  slow = ink_of(shaken(wavy_line(20.0, 1ms), 1.0))
+  fast = ink_of(shaken(wavy_line(300.0, 1ms), 1.0))
+  expect wobble(slow) < wobble(fast)
+}
+
 test "a slow line is steadied at any report rate" {
   samples = through([(0.0, 0.0), (300.0, 0.0)], 60.0, each(1ms, 4ms, 8ms, 16ms))
   expect wobble(ink_of(shaken(samples, 1.0))) < 0.6
