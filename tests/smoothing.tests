@@ -14,6 +14,12 @@ fn wavy_line(speed: F64, interval: Duration) -> List<Sample> {
     .map(sample => Sample { ..sample, y: (tau * sample.x / 10.0).sin() })
 }
 
+// How much of that wave is left in the middle of a stroke, apart from any noise.
+fn wave_kept(points: [Point]) -> F64 {
+  middle = points.filter(point => 30.0 < point.x < 270.0)
+  2.0 * middle.sum(point => point.y * (tau * point.x / 10.0).sin()).abs() / F64(middle.size)
+}
+
 test "the same wave is smoothed more when it's drawn slowly" {
   expect wobble(ink_of(wavy_line(40.0, 25ms))) < 0.1
   expect 0.2 < wobble(ink_of(wavy_line(250.0, 4ms))) < 0.6
@@ -24,6 +30,22 @@ test "a jittery pen's wave is smoothed more when it's drawn slowly too" {
   slow = ink_of(shaken(wavy_line(20.0, 1ms), 1.0))
   fast = ink_of(shaken(wavy_line(300.0, 1ms), 1.0))
   expect wobble(slow) < wobble(fast)
+}
+
+// A sensor reports every 1 to 16 ms, jitters by up to 1, and may only give whole numbers.
+data Sensor { interval: u8, jitter: u8, is_whole: Bool, seed: u16 }
+
+test "a slow wave is steadied, whatever the sensor" (sensor: Sensor, pace: u8) {
+  wave = wavy_line(5.0 + F64(pace) / 8.0, 1ms * (1 + Int(sensor.interval) % 16))
+  samples = shaken(wave, F64(sensor.jitter) / 255.0, Int(sensor.seed)).map(sample => {
+    if sensor.is_whole {
+      Sample { ..sample, x: sample.x.round(), y: sample.y.round() }
+    } else {
+      sample
+    }
+  })
+
+  expect wave_kept(ink_of(samples)) < 0.25
 }
 
 test "a slow line is steadied at any report rate" {
