@@ -20,7 +20,7 @@
 - A turn is measured after close samples are merged, which can blunt it. So a slow pen's corner can take 70°, or 105° in writing that's two thirds of `smoothing`. At about half of `smoothing` or less, even a sharper one may be rounded.
 - Smoothing is halved at a speed of one `smoothing` length in 40 ms, which is 300 units a second by default.
 - Points settle by distance and not by time, about two `smoothing` lengths behind the pen. So the tail stays provisional while the pen rests.
-- Ink points don't match samples one for one. Samples closer together than a twelfth of `smoothing` are merged, keeping the hardest pressure, and sparse ones get points on a curve between them.
+- Ink points don't match samples one for one. Samples closer together than a twelfth of `smoothing` are merged, keeping the hardest pressure. So are those of a pen that jitters back over its own path, within a third of `smoothing`. Sparse ones get points on a curve between them.
 - Samples may share a time, and a preview's `now` may be earlier than the last sample.
 - There's no tip for a pen that's nearly still, has just doubled back, or has been silent for over 50 ms.
 - An offer lasts only while the pause does. If the pen moves on, the stroke carries on freehand.

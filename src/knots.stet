@@ -1,7 +1,13 @@
-// The pen's path as a chain of knots. A knot is a sample that's far enough from the last knot to
+// The pen's path as a chain of knots. A knot is a sample that's far enough from the latest knots to
 // say something new.
 
+import ./disk { Disk }
 import ./pen { Position }
+
+// These two are parts of the smoothing radius. A sample says nothing new if it's within the first
+// of a knot, and every sample stays within the second of the knot that stands for it.
+const knot_spacing = 1.0 / 12.0
+pub const max_miss = 1.0 / 3.0
 
 // An arm gives up after this many knots, so that a pen that trembles on one spot costs a bounded
 // amount of work for each sample.
@@ -15,6 +21,8 @@ pub data Knot {
   along: F64,
   // The ink passes exactly through a pinned knot, and isn't smoothed across it.
   is_pinned: Bool,
+  // Holds every sample that the knot stands for.
+  cover: Disk,
 }
 
 pub table Way | step: Int {
@@ -23,6 +31,23 @@ pub table Way | step: Int {
 }
 
 pub fn Knot.distance_to(self, other: Knot) -> F64 { (other.position - @position).length() }
+
+// Whether the last knot can stand for a sample at this position too. A jittery pen hops among the
+// knots around it, and if each hop made another, a slow stroke's arms would get nowhere. So the
+// sample may be near any knot that was made since the pen came near.
+pub fn can_merge(knots: [Knot], position: Position, radius: F64) -> Bool {
+  last = knots.last() else return false
+  limit = max_miss * radius
+  for knot in reverse knots.last_items(max_arm_knots) {
+    distance = (position - knot.position).length()
+    if distance > limit { break }
+    if distance < knot_spacing * radius {
+      return last.cover.grown_to(position).furthest_from(last.position) <= limit
+    }
+  }
+
+  false
+}
 
 // An arm is the path on one side of a knot, out to a given straight distance. This returns the
 // index of its far end, which is nearer if it meets a pin or runs out of knots.

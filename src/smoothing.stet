@@ -1,7 +1,7 @@
 // Moves a knot to a weighted mean of the path around it. The mean looks as far ahead as it looks
 // back, so the ink doesn't lag, and it looks less far as the pen speeds up.
 
-import ./knots { Knot, arm_end }
+import ./knots { Knot, arm_end, max_miss }
 import ./pen { Position, no_longer_than }
 
 // Smoothing is halved when the pen covers one smoothing radius in this time.
@@ -36,9 +36,10 @@ pub fn smoothed(knots: [Knot], at: Size, radius: F64) -> Knot {
     total += weight
   }
 
+  shifted = knot.position + no_longer_than(shift / total, max_shift * radius)
   Knot {
     ..knot,
-    position: knot.position + no_longer_than(shift / total, max_shift * radius),
+    position: knot.cover.keep_near(shifted, max_miss * radius),
     pressure: knot.pressure + pressure_shift / total,
   }
 }

@@ -3,13 +3,11 @@
 
 import ./corners
 import ./curve { Curve }
-import ./knots { Knot, arm_end, max_arm_knots }
+import ./disk { Disk }
+import ./knots { Knot, arm_end, can_merge, max_arm_knots }
 import ./options { Options }
 import ./pen { Point, Position, Sample, ends_at, starts_at }
 import ./smoothing
-
-// Knots are at least this part of the smoothing radius apart.
-const knot_spacing = 1.0 / 12.0
 
 pub type Tracer {
   options: Options,
@@ -18,7 +16,7 @@ pub type Tracer {
   judged: Size = 0,
   // The knots before this index have been smoothed and given to the curve.
   inked: Size = 0,
-  // The latest sample, if it was too close to the last knot to become one.
+  // The latest sample, if it was merged into the last knot.
   stray: Sample? = none,
   curve: Curve = Curve.new(),
 }
@@ -33,8 +31,9 @@ pub fn Tracer.follow(edit self, sample: Sample) -> List<Point> {
     @begins_at((old @knots).first()?.position else sample.position(), result)
   }
 
-  if edit @knots.last() is some(last)
-      and (sample.position() - last.position).length() < @options.smoothing * knot_spacing {
+  if can_merge(@knots, sample.position(), @options.smoothing) and edit @knots.last() is some(last) {
+    last.cover = last.cover.grown_to(sample.position())
+
     // Pressing harder on one spot spreads the ink, and easing off doesn't take it back.
     last.pressure = max(last.pressure, sample.pressure)
     @stray = sample
@@ -72,7 +71,9 @@ fn Tracer.add_knot(edit self, sample: Sample) {
   position = sample.position()
   along = @knots.last().map(last => last.along + (position - last.position).length()) else 0.0
   is_pinned = @knots.is_empty()
-  @knots.push(Knot { position, pressure: sample.pressure, time: sample.time, along, is_pinned })
+  cover = Disk { center: position, radius: 0.0 }
+  knot = Knot { position, pressure: sample.pressure, time: sample.time, along, is_pinned, cover }
+  @knots.push(knot)
   @stray = none
 }
 

@@ -62,6 +62,17 @@ test "a small loop isn't lost, however slowly it's drawn" {
   }))
 }
 
+// A search found these. The sample that closes the loop is merged into a knot nearly 4 away, which
+// smoothing would pull further off.
+test "the end of a tiny loop isn't lost" {
+  places: List<(F64, F64)> = each(
+    [(0.8, -1.9), (-0.3, 2.9), (4.1, 0.4), (0.4, -1.0), (9.2, 4.5), (19.5, -4.0)],
+    [(-3.4, -9.3), (-2.4, -1.4), (-2.7, 3.0), (2.0, 0.7), (-1.7, -0.8), (9.1, 7.0), (16.5, -0.7)],
+  )
+
+  expect_follows_pen(through(places, 1e6, 1s))
+}
+
 test "no lap of a long stroke is lost" {
   expect_passes_each_sample(shaken(around(each(6.0, 30.0), 25.0, 2500), 1.0))
 }
