@@ -30,6 +30,16 @@ test "a steady pen's tip is where the pen will be" {
   expect (tip_end(line_at(500.0), Options { prediction: 32ms }) - vec2(216.0, 0.0)).length() < 1e-6
 }
 
+// Several samples share each time, if the clock ticks less often than the pen reports.
+fn on_clock(samples: [Sample], tick: Duration) -> List<Sample> {
+  samples.map(sample => Sample { ..sample, time: sample.time.round_down(tick) })
+}
+
+test "a clock that ticks 64 times a second doesn't stretch the tip" {
+  samples = on_clock(through([(0.0, 0.0), (195.0, 0.0)], 500.0, 1ms), 15625us)
+  expect tip_end(samples).x.is_near(203.0, 0.5)
+}
+
 test "the tip follows a curve" {
   samples = around(60.0, each(1.0, -1.0), 60)
   expect (tip_end(samples[..=40]) - samples[42].position()).length() < 0.5
