@@ -40,6 +40,16 @@ test "a clock that ticks 64 times a second doesn't stretch the tip" {
   expect tip_end(samples).x.is_near(203.0, 0.5)
 }
 
+// The last report of a tick can come up to one interval before the tick ends.
+test "a steady pen's tip overshoots by one report at most, on any clock" (tick: u16, interval: u8) {
+  step = 1 + Int(interval) % 8
+  steady = List.filled_by(240 / step, at => sample_at(vec2(F64(at * step), 0.0), 1ms * (at * step)))
+  samples = on_clock(steady, 1us * (1 + Int(tick)))
+  for size in 170 / step..=samples.size {
+    expect tip_length(samples[..size], Options { max_tip_length: 100.0 }) <= F64(16 + step)
+  }
+}
+
 test "the tip follows a curve" {
   samples = around(60.0, each(1.0, -1.0), 60)
   expect (tip_end(samples[..=40]) - samples[42].position()).length() < 0.5
