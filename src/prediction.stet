@@ -57,13 +57,16 @@ fn distance_ahead(earlier: F64, recent: F64, strides: F64) -> F64 {
   (speed - braking * moving / 2.0) * moving
 }
 
-// Where the pen was at an earlier time.
+// Where the pen was at an earlier time. Samples that share a time are taken to be spread evenly
+// since the time before.
 fn position_at(samples: [Sample], time: Duration) -> Position {
   require not samples.is_empty(), samples[0].time <= time < samples[samples.size - 1].time
 
   next = samples.partition_point(sample => sample.time <= time)
-  before = samples[next - 1]
-  after = samples[next]
-  fraction = (time - before.time).float_seconds() / (after.time - before.time).float_seconds()
-  before.position().mix(after.position(), fraction)
+  start = samples[next - 1].time
+  end = samples[next].time
+  steps = 1 + samples[next + 1..].partition_point(sample => sample.time <= end)
+  progress = F64(steps) * (time - start).float_seconds() / (end - start).float_seconds()
+  step = progress.floor().to_int_clamped(0, steps - 1)
+  samples[next + step - 1].position().mix(samples[next + step].position(), progress - F64(step))
 }

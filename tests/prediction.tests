@@ -88,6 +88,11 @@ test "there's no tip just after the pen doubles back" {
   expect tip_after(through([(0.0, 0.0), (200.0, 0.0), (198.0, 0.0)], 1000.0)).is_empty()
 }
 
+test "there's no tip if the pen doubles back within one tick of the clock" {
+  samples = through([(0.0, 0.0), (203.0, 0.0), (199.0, 0.0)], 1000.0, 1ms)
+  expect tip_after(on_clock(samples, 16ms)).is_empty()
+}
+
 test "there's no tip just after a turn of over 90°" {
   expect tip_after(through([(0.0, 0.0), (200.0, 0.0), (199.0, 15.0)], 1000.0)).is_empty()
   expect not tip_after(through([(0.0, 0.0), (200.0, 0.0), (201.0, 15.0)], 1000.0)).is_empty()
