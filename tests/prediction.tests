@@ -50,6 +50,11 @@ test "a steady pen's tip overshoots by one report at most, on any clock" (tick: 
   }
 }
 
+test "the first tip of a jittery stroke doesn't curl back" {
+  samples = through([(0.0, 0.4), (2.2, -0.4), (4.4, 0.4)], 1200.0, 1ms)
+  expect tip_end(samples).x > 4.4
+}
+
 test "the tip follows a curve" {
   samples = around(60.0, each(1.0, -1.0), 60)
   expect (tip_end(samples[..=40]) - samples[42].position()).length() < 0.5
