@@ -55,6 +55,22 @@ test "the first tip of a jittery stroke doesn't curl back" {
   expect tip_end(samples).x > 4.4
 }
 
+// Carrying a curve through three places on to a fourth multiplies their errors by 1, 3 and 3.
+test "a straight stroke's tip never strays by over 7 times the jitter" (
+  pace: u8,
+  interval: u8,
+  shake: u8,
+  seed: u16,
+) {
+  speed = 100.0 + 10.0 * F64(pace)
+  jitter = F64(shake) / 255.0
+  line = through([(0.0, 0.0), (speed / 10.0, 0.0)], speed, 1ms * (1 + Int(interval) % 16))
+  samples = shaken(line, jitter, Int(seed))
+  for size in 1..=samples.size {
+    expect tip_after(samples[..size]).all(point => point.y.abs() <= 7.0 * jitter)
+  }
+}
+
 test "the tip follows a curve" {
   samples = around(60.0, each(1.0, -1.0), 60)
   expect (tip_end(samples[..=40]) - samples[42].position()).length() < 0.5
