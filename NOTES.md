@@ -23,6 +23,7 @@
 - Ink points don't match samples one for one. Samples closer together than a twelfth of `smoothing` are merged, keeping the hardest pressure. So are those of a pen that jitters back over its own path, within a third of `smoothing`. Sparse ones get points on a curve between them.
 - Samples may share a time, and a preview's `now` may be earlier than the last sample.
 - There's no tip for a pen that's nearly still, has just doubled back, or has been silent for over 50 ms.
+- The tip grows to its full length over a stroke's first 32 ms.
 - An offer lasts only while the pause does. If the pen moves on, the stroke carries on freehand.
 - A shape has to be more than twice as wide as both the tolerance and `still_radius`, so a dot or a blot is never one.
 - A line that doubles back by more than the tolerance isn't offered. A circle may overlap itself, but a gap in it has to be within the tolerance.

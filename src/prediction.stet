@@ -30,7 +30,9 @@ pub fn tip(samples: [Sample], now: Duration, options: Options) -> List<Position>
   if latest.dot(heading) <= 0.0 { return [] }
 
   turn = earlier.cross(recent).atan2(earlier.dot(recent))
-  strides = options.prediction.float_seconds() / stride.float_seconds()
+
+  // A young stroke's strides are short, and taking more of them would magnify its jitter.
+  strides = options.prediction.float_seconds() / stride_time.float_seconds()
   distance = distance_ahead(earlier.length(), recent.length(), strides)
   length = min(distance * turn.cos(), options.max_tip_length)
   if not (length > 0.0) { return [] }

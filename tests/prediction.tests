@@ -71,6 +71,11 @@ test "a straight stroke's tip never strays by over 7 times the jitter" (
   }
 }
 
+test "the tip grows to its full length over a stroke's first 32 ms" {
+  (last, length) = each((1, 4.0), (2, 8.0), (4, 16.0), (5, 16.0))
+  expect tip_length(line_at(1000.0)[..=last], Options {}).is_near(length, 1e-6)
+}
+
 test "the tip follows a curve" {
   samples = around(60.0, each(1.0, -1.0), 60)
   expect (tip_end(samples[..=40]) - samples[42].position()).length() < 0.5
