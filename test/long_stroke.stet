@@ -1,6 +1,7 @@
 // Draws strokes far longer than a real one, checks that the tail stays short and that a pause still
 // brings the right offer, and prints what each frame costs.
 import ink { Sample, Stroke }
+import math { tau }
 import random
 
 const sample_count = 200_000
@@ -35,12 +36,24 @@ fn is_offered_after(name: Str, position_at: fn(F64) -> (F64, F64)) -> Bool {
     "{name}: {adding / frames} to add and {previewing / frames} to preview a frame, {pausing} to fit"
   )
 
+  // A fit is cheaper than the drawing, unless its cost grows faster than the stroke. The factor
+  // leaves room for a busy machine.
+  if pausing > (adding + previewing) * 20 { panic("one fit took far longer than the drawing") }
   offer is not none
+}
+
+// Goes once around a huge circle, and then hops to and fro along it where it began.
+fn lap_and_hop(seconds: F64) -> (F64, F64) {
+  radius = 1e7
+  hop = 20.0 * (500.0 * tau * seconds).cos()
+  angle = if seconds < 100.0 { tau * seconds / 100.0 } else { hop / radius }
+  (radius * angle.cos(), radius * angle.sin())
 }
 
 fn main() -> u8 {
   is_line = is_offered_after("line", seconds => (100.0 * seconds, 0.0))
   is_circle = is_offered_after("laps", seconds => (300.0 * seconds.cos(), 300.0 * seconds.sin()))
   is_blot_a_shape = is_offered_after("trembling", _ => (0.0, 0.0))
-  if is_line and is_circle and not is_blot_a_shape { 0 } else { 1 }
+  is_huge_circle = is_offered_after("hopping", lap_and_hop)
+  if is_line and is_circle and is_huge_circle and not is_blot_a_shape { 0 } else { 1 }
 }
