@@ -43,17 +43,20 @@ fn is_offered_after(name: Str, position_at: fn(F64) -> (F64, F64)) -> Bool {
 }
 
 // Goes once around a huge circle, and then hops to and fro along it where it began.
-fn lap_and_hop(seconds: F64) -> (F64, F64) {
+fn lap_and_hop(seconds: F64, start: F64) -> (F64, F64) {
   radius = 1e7
   hop = 20.0 * (500.0 * tau * seconds).cos()
   angle = if seconds < 100.0 { tau * seconds / 100.0 } else { hop / radius }
-  (radius * angle.cos(), radius * angle.sin())
+  (radius * (start + angle).cos(), radius * (start + angle).sin())
 }
 
 fn main() -> u8 {
   is_line = is_offered_after("line", seconds => (100.0 * seconds, 0.0))
   is_circle = is_offered_after("laps", seconds => (300.0 * seconds.cos(), 300.0 * seconds.sin()))
   is_blot_a_shape = is_offered_after("trembling", _ => (0.0, 0.0))
-  is_huge_circle = is_offered_after("hopping", lap_and_hop)
+  is_huge_circle = [90.0, 180.0, 270.0, 0.0].all(degrees => {
+    is_offered_after("hopping at {degrees}°", seconds => lap_and_hop(seconds, degrees.to_radians()))
+  })
+
   if is_line and is_circle and is_huge_circle and not is_blot_a_shape { 0 } else { 1 }
 }
