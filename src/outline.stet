@@ -21,17 +21,17 @@ pub fn fits(outline: [Point], samples: [Sample], ink: [Point], tolerance: F64) -
 }
 
 // Finds a piece that's within the tolerance. It searches outward from the guess, since the pen is
-// seldom far from where it last was.
+// seldom far from where it last was, and on around past either end, since a circle's ends meet.
 fn piece_near(outline: [Point], position: Position, tolerance: F64, guess: Size) -> Size? {
   claim (result is not none) == is_near(outline, position, tolerance)
 
   pieces = outline.size - 1
   start = min(guess, pieces - 1)
   for step in 0..pieces {
-    ahead = start + step
-    if ahead < pieces and distance_to_piece(outline, ahead, position) <= tolerance { return ahead }
-    back = start - step - 1
-    if back >= 0 and distance_to_piece(outline, back, position) <= tolerance { return back }
+    ahead = if start + step < pieces { start + step } else { start + step - pieces }
+    if distance_to_piece(outline, ahead, position) <= tolerance { return ahead }
+    back = if step < start { start - step - 1 } else { start - step - 1 + pieces }
+    if distance_to_piece(outline, back, position) <= tolerance { return back }
   }
 
   none
