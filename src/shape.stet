@@ -58,7 +58,7 @@ fn Shape.is_traced_by(self, ink: [Point], tolerance: F64) -> Bool {
 }
 
 // Places along the outline, to be joined by straight lines.
-pub fn Shape.outline(self, tolerance: F64) -> List<Position> {
+internal fn Shape.outline(self, tolerance: F64) -> List<Position> {
   match self {
     :line(line) => [line.start, line.end]
     :circle(circle) => circle.outline(tolerance * max_sag)
