@@ -3,6 +3,7 @@
 ## Open questions
 - **Should a pen count as still if it stays within `still_radius` of any one spot?** Today that spot has to be the latest sample, so a wide tremor makes the offer flicker (README.md, Limits). Measuring from the middle would steady it, but a pen that drifts twice as fast would then count as paused. That loosens rule 4, so it's left as it is.
 - **Which matters more: a large tremor or small writing?** A tremor of height 3 has about the size and rhythm of a small zigzag, so SPEC.md's "smooths more at low speed" and "preserves sharp corners" conflict there. The corners win, unless the caller raises `smoothing`.
+- **Should a small scribble ever become a circle?** One that's about 20 across and goes around a clear middle can, since it's within the default tolerance of one. SPEC.md allows that. Refusing a circle that doubles back, as a line is, would stop many, but also a circle that's gone over twice.
 - **What does a shape have to fit: the samples or the smoothed ink?** SPEC.md doesn't say, so it has to fit both, and the ink has to cover the whole shape too.
 - **Who turns the stroke into a shape?** SPEC.md says both "straightening" and "offers". The package only offers, and the caller decides, since a signature must never be replaced.
 
@@ -18,6 +19,7 @@
 ## Other rules
 - A corner is an abrupt turn of 65° or more, or of 90° in writing that's smaller than `smoothing`. Gentler ones are rounded a little.
 - A turn is measured after close samples are merged, which can blunt it. So a slow pen's corner can take 70°, or 105° in writing that's two thirds of `smoothing`. At about half of `smoothing` or less, even a sharper one may be rounded.
+- A fast pen's corner can fall between two samples, which then show two gentler turns. So from about 500 units a second at 125 samples a second, a right angle may be rounded. A jitter of 1 also hides about one right angle in 50.
 - Smoothing is halved at a speed of one `smoothing` length in 40 ms, which is 300 units a second by default.
 - Points settle by distance and not by time, about two `smoothing` lengths behind the pen. So the tail stays provisional while the pen rests.
 - Ink points don't match samples one for one. Samples closer together than a twelfth of `smoothing` are merged, keeping the hardest pressure. So are those of a pen that jitters back over its own path, within a third of `smoothing`. Sparse ones get points on a curve between them.
@@ -25,7 +27,7 @@
 - There's no tip for a pen that's nearly still, has just doubled back, or has been silent for over 50 ms.
 - The tip grows to its full length over a stroke's first 32 ms.
 - An offer lasts only while the pause does. If the pen moves on, the stroke carries on freehand.
-- A shape has to be more than twice as wide as both the tolerance and `still_radius`, so a dot or a blot is never one.
-- A line that doubles back by more than the tolerance isn't offered. A circle may overlap itself, but a gap in it has to be within the tolerance.
+- A shape has to be more than twice as wide as both the tolerance and `still_radius`, so a dot or a blot that's no bigger is never one.
+- A line that doubles back by more than the tolerance isn't offered. A circle may overlap itself or double back. The middle of a gap in it has to be within the tolerance of both ends, so the gap can be nearly twice the tolerance.
 - A circle's points are 360 straight pieces, or more if those would cut into it by over 1% of the tolerance. A circle that only fits by that last 1% may not be offered.
 - A shape has one width, which is the stroke's mean along its length.

@@ -80,6 +80,17 @@ test "a shaky corner is still one sharp turn" {
   expect turns(points).count(turn => turn > 40.0) == 1
 }
 
+test "a corner isn't lost when two samples each find that the other sticks out further" {
+  expect sharp_turns(shaken(bent_line(90.0, 200.0), 1.0, seed: each(59, 81))).size == 1
+}
+
+test "a corner that falls between two samples can be rounded, but stays near the samples' path" {
+  samples = bent_line(90.0, 700.0).filter(sample => sample.position() != Spot.zero())
+  path = samples.map(sample => sample.position())
+  expect sharp_turns(samples).is_empty()
+  expect miss(ink_of(samples), Spot.zero()) < distance_to_path(Spot.zero(), path) + 0.3
+}
+
 test "a corner survives the pen trembling on it" {
   var samples = through([(-80.0, 0.0), (0.0, 0.0)], 200.0)
   for _ in 0..60 { samples.push(sample_at(Spot.zero(), 8ms * samples.size)) }

@@ -1,4 +1,5 @@
 import ink { Circle, Line, Offer, Options, Sample, Shape, Stroke }
+import math { tau }
 import vectors { vec2 }
 import ./hand {
   Move, Spot, around, distance_to_path, filled_in, largest, sample_at, scribble, shaken, stroke_of,
@@ -100,6 +101,26 @@ test "the tolerance decides whether an oval is offered" {
 
 test "an arc isn't a circle, however round it is" {
   expect offer_for(around(60.0, each(0.3, 0.5, -0.75, 0.95), 200)) is none
+}
+
+test "a circle's gap may be twice the tolerance, less the 1% that its points can cut in" {
+  (gap, is_offered) = each((15.8, true), (15.9, false))
+  expect (offer_for(around(60.0, 1.0 - gap / 60.0 / tau, 200)) is not none) == is_offered
+}
+
+test "a scribble that goes around a clear middle can be a small circle" {
+  places = [
+    (10.0, 0.0),
+    (-2.0, 9.0),
+    (3.0, 4.0),
+    (-10.0, -5.0),
+    (-4.0, 3.0),
+    (2.0, -11.0),
+    (10.0, 0.0),
+  ]
+  samples = through(places, 400.0)
+  expect offer_for(samples, Options { shape_tolerance: 6.0 })?.shape is some(:circle(_))
+  expect_close_if_offered(samples, 6.0)
 }
 
 test "an arc that's drawn there and back isn't a circle" {
