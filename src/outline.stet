@@ -28,6 +28,10 @@ fn piece_near(outline: [Point], position: Position, tolerance: F64, guess: Size)
   pieces = outline.size - 1
   start = min(guess, pieces - 1)
   for step in 0..pieces {
+    invariant every at in max(start - step, 0)..min(start + step, pieces) {
+      not (distance_to_piece(outline, at, position) <= tolerance)
+    }
+
     ahead = if start + step < pieces { start + step } else { start + step - pieces }
     if distance_to_piece(outline, ahead, position) <= tolerance { return ahead }
     back = if step < start { start - step - 1 } else { start - step - 1 + pieces }
