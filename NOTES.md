@@ -1,9 +1,10 @@
 # Notes
 
 ## Open questions
-- **Should a pen count as still if it stays within `still_radius` of any one spot?** Today that spot has to be the latest sample, so a wide tremor makes the offer flicker (README.md, Limits). Measuring from the middle would steady it, but a pen that drifts twice as fast would then count as paused. That loosens rule 4, so it's left as it is.
+- **Should a pen count as still if it stays within `still_radius` of any one spot?** Today that spot has to be the latest sample, so a wide tremor makes the offer flicker (README.md, Limits). Measuring from the middle would steady it, but a pen that drifts twice as fast would then count as paused. Or a pause could begin as it does today, and last while the pen stays near where it was then. That nearly steadies a tremor of up to 2.8, but the pen could move twice `still_radius` and keep its offer. Both loosen rule 4, so it's left as it is.
 - **Which matters more: a large tremor or small writing?** A tremor of height 3 has about the size and rhythm of a small zigzag, so SPEC.md's "smooths more at low speed" and "preserves sharp corners" conflict there. The corners win, unless the caller raises `smoothing`.
 - **Should a small scribble ever become a circle?** One that's about 20 across and goes around a clear middle can, since it's within the default tolerance of one. SPEC.md allows that. Refusing a circle that doubles back, as a line is, would stop many, but also a circle that's gone over twice.
+- **Is a sample from far in the future a bad one?** Today it's accepted, since it looks like a long silence. If it was a glitch of the clock, every later sample of that stroke is refused for going backward. The alternative is a limit on the time between samples, which would refuse a real long rest.
 - **What does a shape have to fit: the samples or the smoothed ink?** SPEC.md doesn't say, so it has to fit both, and the ink has to cover the whole shape too.
 - **Who turns the stroke into a shape?** SPEC.md says both "straightening" and "offers". The package only offers, and the caller decides, since a signature must never be replaced.
 

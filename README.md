@@ -44,7 +44,7 @@ Draw points by joining each to the next with round ends. A tap is a single point
 | `hold_time` | 500ms | How long a pause brings an offer |
 | `shape_tolerance` | 8 | How far a shape may be from what was drawn. `none` turns offers off, as a signature needs. |
 
-Lengths are in your samples' units, and the defaults suit CSS pixels. Set them as in `Stroke.new(ink.Options { shape_tolerance: none })`.
+Lengths are in your samples' units, and the defaults suit CSS pixels. Set them as in `Stroke.new(ink.Options { shape_tolerance: none })`. A length has to be from 1e-9 to 1e12, so `smoothing` can't be 0. A width has to be from 0 to 1e12, `min_width` can't be over `max_width`, and a delay can't be negative. Building an `Options` that breaks these rules panics, so check any that come from a user.
 
 A frame takes under a millisecond, however long the stroke is. During a pause, each preview also fits the whole stroke, which takes about 0.04 ms for every 1,000 samples.
 
@@ -52,7 +52,7 @@ A frame takes under a millisecond, however long the stroke is. During a pause, e
 The defaults suit a tremor of up to about 1.4 units each way. These figures are for a simulated one of 8 to 9 Hz along both axes, whose height is how far it goes each way (tests/tremor.tests).
 
 - **A large tremor is taken for small writing.** Up to a height of 2, a line drawn at 20 units a second keeps under 15% of its wobble, and has no kinks. At a height of 3, the swings are kept as corners. That line then keeps about three quarters of its wobble, in hundreds of sharp kinks, which is worse than the half or so that's kept at 100 units a second. A `smoothing` of 24 steadies it, but rounds small writing more.
-- **A wide tremor makes an offer flicker.** Stillness is measured from the latest sample, and not from the middle of the tremor. With the default `still_radius`, an offer is steady up to a height of 1.4. At 2 it comes or goes about 30 times a second, and at 3 it never comes. Set `still_radius` to three times the height.
+- **A wide tremor makes an offer flicker.** Stillness is measured from the latest sample, and not from the middle of the tremor. With the default `still_radius`, an offer is steady up to a height of 1.4. At 2 it comes or goes about 30 times a second, and at 3 it never comes. Set `still_radius` to three times the height. `shape_tolerance` has to be that large too, since a line ends level with the latest sample.
 
 ## The demo
 demo/main.stet draws four shaky strokes, and prints a picture of them before, during and after.
@@ -60,7 +60,7 @@ demo/main.stet draws four shaky strokes, and prints a picture of them before, du
     stet build demo/main.stet -o tmp/demo && tmp/demo > tmp/ink.svg
 
 ## What's proved
-- No call panics, and `add`, `preview` and `finish` always come to an end, whatever the samples, options or time. Running out of memory isn't covered.
+- No call panics, and `add`, `preview` and `finish` always come to an end, whatever the samples or time, and with any valid options. Running out of memory isn't covered.
 - Settled points never change. `add` only appends to them, returns exactly what it appended, and the finished stroke begins with them.
 - The same samples and options give bit-for-bit the same settled points and finished stroke, however they're batched and whenever you preview (proved.stet).
 - Neither `add` nor `finish` runs the predictor, and the finished stroke is exactly the settled points and then the tail without its predicted points.
@@ -68,7 +68,7 @@ demo/main.stet draws four shaky strokes, and prints a picture of them before, du
 - A batch is refused exactly when it has a bad sample. The stroke is then unchanged, and the failure has the index of the first bad one.
 - A shape is only offered after a pause: the pen has been within `still_radius` of its latest sample for the hold time. Silence counts as staying put.
 
-The proofs don't say where the ink goes between its ends, or that any shape or tip is ever given.
+The proofs don't say where the ink goes between its ends, how wide it is, which flaw a refusal names, or that any shape or tip is ever given.
 
 ## What's checked on every call
 A shape is only offered if every sample and every point of the ink is within the tolerance of both its `shape` and the lines through its `points`. It's proved that no offer skips these checks. The distance formulas that they use are only tested, against separate ones.
@@ -83,6 +83,8 @@ These are tested on generated strokes, with any options. The lengths allow for t
 These are tested on examples, or on generated strokes with most options left at their defaults.
 - The ink covers the whole of an offered shape, and keeps within the tolerance between its own points too.
 - An offer's points follow its shape, and good lines and circles do get offered.
-- Slow strokes are smoothed more, within the limits above, and the tip is near where the pen goes next.
+- A trembling rest barely changes an offer's shape or width, wherever it is and however long.
+- Slow strokes are smoothed more, within the limits above, even if the pen jitters or only reports whole units.
+- The tip is near where the pen goes next, even on a coarse clock or at the start of a jittery stroke.
 - A turn just over the angles in NOTES.md stays sharp, and one just under is rounded.
 - A stroke comes out the same in other units, if the options are scaled with it.

@@ -90,6 +90,11 @@ test "limit: with a wider swing the offer flickers, or never comes" {
   expect offer_changes(3.0).is_empty()
 }
 
+test "limit: a line's offer also flickers if the tolerance doesn't cover the swing" {
+  expect offer_changes(4.0, Options { still_radius: 12.0 }).size > 1
+  expect offer_changes(4.0, Options { still_radius: 12.0, shape_tolerance: 12.0 }).size == 1
+}
+
 test "a bowed line's offer lasts through a long, trembling hold" {
   var stroke = stroke_of(through([(0.0, 0.0), (100.0, 13.0), (200.0, 0.0)], 200.0))
   rest = List.filled_by(1250, at => sample_at(vec2(200.0, 0.0), 2s + 8ms * at))
