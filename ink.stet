@@ -118,6 +118,11 @@ pub fn Stroke.preview(self, now: Duration) -> Preview {
       and outline.is_near_all(offer.points, @samples, @finish(), tolerance)
   }
 
+  // Whatever fits is offered for as long as the pause lasts.
+  claim if pause.has_paused(@samples, now, @options) {
+    identical(result.offer, fitting.offer(@samples, @finish(), @options))
+  }
+
   drawn = @tracer.remainder()
   end = drawn.last() else return Preview { tail: [], predicted: 0, offer: none }
   tip = prediction.tip(@samples, now, @options)

@@ -1,6 +1,7 @@
 // When a pause begins and ends, as seen by whether a straight line is offered.
 import ink { Options, Sample, Stroke }
 import math { tau }
+import random
 import vectors { vec2 }
 import ./hand { sample_at, stroke_of }
 
@@ -75,4 +76,82 @@ test "slow tracing is never a pause" {
     _ = stroke.add([on_axis(0.1 * F64(at), 10ms * at)])
     expect not is_line_offered(stroke, 10ms * at)
   }
+}
+
+// Whether the pen was near its latest sample throughout the hold time that ends at `moment`.
+fn is_still_at(moment: Duration, samples: [Sample], options: Options) -> Bool {
+  here = samples[samples.size - 1].position()
+  first = samples.find_last_where(sample => sample.time <= moment - options.hold_time)
+  first is some(at)
+    and samples[at..].all(sample => (sample.position() - here).length() <= options.still_radius)
+}
+
+// The rule in NOTES.md, worked out slowly from the whole stroke.
+fn is_paused_at(now: Duration, samples: [Sample], options: Options) -> Bool {
+  for at, spot in reverse samples {
+    silence_end = samples.get(at + 1)?.time else max(now, spot.time)
+    if is_still_at(silence_end, samples[..=at], options) {
+      return not samples[at..].any(sample => {
+        (sample.position() - spot.position()).length() > 2.0 * options.still_radius
+      })
+    }
+  }
+
+  false
+}
+
+// Adds the samples to the line in batches, and previews before, at and after the end of each.
+fn expect_offer_just_in_pauses(samples: [Sample], batch_size: Size, options: Options) {
+  var stroke = stroke_of(line(), options)
+  for batch in samples.chunks(batch_size) {
+    _ = stroke.add(batch)
+    fitted = stroke.preview(24h).offer
+    for wait in [-10ms, 0s, 250ms] {
+      now = batch[batch.size - 1].time + wait
+      expected = if is_paused_at(now, stroke.samples, options) { fitted } else { none }
+      expect stroke.preview(now).offer == expected
+    }
+  }
+}
+
+table Wait    | length: Duration {
+  instant     | 0s
+  report      | 10ms
+  slow_report | 50ms
+  half_hold   | 250ms
+  hold        | 500ms
+}
+
+// Whole places and round times often land exactly on a limit.
+test "a shape is offered just during a pause, wherever the pen hops" (
+  hops: List<(i8, i8, Wait)>,
+  hold: Wait,
+  batch: u8,
+) {
+  var samples = List<Sample>(), time = 500ms
+  for (x, y, wait) in hops {
+    time += wait.length
+    samples.push(sample_at(vec2(200.0 + F64(x % 10), F64(y % 4)), time))
+  }
+
+  options = Options { hold_time: hold.length, shape_tolerance: 40.0 }
+  expect_offer_just_in_pauses(samples, 1 + Int(batch) % 4, options)
+}
+
+test "a shape is offered just during a pause, however the pen trembles and drifts" (seed: u32) {
+  var rng = random.new(seed), samples = List<Sample>(), middle = vec2(200.0, 0.0), time = 500ms
+  radius = 1.0 + 4.0 * rng.float()
+  for _ in 0..6 {
+    height = 0.8 * radius * rng.float()
+    drift = vec2(rng.float() - 0.5, rng.float() - 0.5) * (0.1 * radius * rng.float())
+    for _ in 0..rng.below(60) {
+      time += 10ms * rng.below(4)
+      middle += drift
+      angle = tau * rng.float()
+      samples.push(sample_at(middle + vec2(angle.cos(), angle.sin()) * height * rng.float(), time))
+    }
+  }
+
+  options = Options { still_radius: radius, shape_tolerance: 40.0 }
+  expect_offer_just_in_pauses(samples, 1 + rng.below(4), options)
 }
