@@ -1,7 +1,6 @@
 # Notes
 
 ## Open questions
-- **Should a pen count as still if it stays within `still_radius` of any one spot?** Today that spot has to be the latest sample, so a wide tremor makes the offer flicker (README.md, Limits). Measuring from the middle would steady it, but a pen that drifts twice as fast would then count as paused. Or a pause could begin as it does today, and last while the pen stays near where it was then. That nearly steadies a tremor of up to 2.8, but the pen could move twice `still_radius` and keep its offer. Both loosen rule 4, so it's left as it is.
 - **Which matters more: a large tremor or small writing?** A tremor of height 3 has about the size and rhythm of a small zigzag, so SPEC.md's "smooths more at low speed" and "preserves sharp corners" conflict there. The corners win, unless the caller raises `smoothing`.
 - **Should a small scribble ever become a circle?** One that's about 20 across and goes around a clear middle can, since it's within the default tolerance of one. SPEC.md allows that. Refusing a circle that doubles back, as a line is, would stop many, but also a circle that's gone over twice.
 - **Is a sample from far in the future a bad one?** Today it's accepted, since it looks like a long silence. If it was a glitch of the clock, every later sample of that stroke is refused for going backward. The alternative is a limit on the time between samples, which would refuse a real long rest.
@@ -12,10 +11,13 @@
 1. Ink that has settled never moves, and the finished stroke begins with all of it. Only a shape that I accept replaces it.
 2. I get the same settled points however I batch the samples, and whenever I draw my frames.
 3. A predicted point never ends up in my finished stroke.
-4. I'm only offered a shape after a pause, and only one that's within my tolerance of what was drawn. That goes for the points that I keep too.
+4. I'm only offered a shape during a pause, and only one that's within my tolerance of what was drawn. That goes for the points that I keep too.
 5. The ink goes where the pen went: it starts and ends at the pen, keeps its sharp corners, never strays far and leaves out no part of the path.
 6. A bad sample is refused, and can't spoil the stroke.
 7. No call crashes or hangs, whatever I draw.
+8. Once I have an offer, it stays until the pause ends or no shape fits.
+9. The offer at a given time is the same however I batched the samples, and whenever I previewed before.
+10. A long hold doesn't make adding samples slower and slower, even if they share a time.
 
 ## Other rules
 - A corner is an abrupt turn of 65° or more, or of 90° in writing that's smaller than `smoothing`. Gentler ones are rounded a little.
@@ -24,10 +26,14 @@
 - Smoothing is halved at a speed of one `smoothing` length in 40 ms, which is 300 units a second by default.
 - Points settle by distance and not by time, about two `smoothing` lengths behind the pen. So the tail stays provisional while the pen rests.
 - Ink points don't match samples one for one. Samples closer together than a twelfth of `smoothing` are merged, keeping the hardest pressure. So are those of a pen that jitters back over its own path, within a third of `smoothing`. Sparse ones get points on a curve between them.
-- Samples may share a time, and a preview's `now` may be earlier than the last sample.
+- Samples may share a time, and a preview's `now` may be earlier than the last sample. It then counts as that sample's time.
 - There's no tip for a pen that's nearly still, has just doubled back, or has been silent for over 50 ms.
 - The tip grows to its full length over a stroke's first 32 ms.
-- An offer lasts only while the pause does. If the pen moves on, the stroke carries on freehand.
+- The pen is still when it has been within `still_radius` of its latest sample for `hold_time`. Silence counts as staying put, up to and including the next sample's time, whether or not anyone previewed then.
+- A pause begins when the pen is still. Its spot is where the latest sample was at the last moment that the pen was still.
+- A pause lasts until a sample lands more than twice `still_radius` from the spot, and the stroke then carries on freehand. Coming back doesn't revive it: the pen has to be still again.
+- Pauses go by the samples' own times. So a sample that's delivered late can show that a silence I previewed was no pause, and take its offer back.
+- During a pause, a shape is offered whenever it fits. The pause's own samples have to be within the tolerance too.
 - A shape has to be more than twice as wide as both the tolerance and `still_radius`, so a dot or a blot that's no bigger is never one.
 - A line that doubles back by more than the tolerance isn't offered. A circle may overlap itself or double back. The middle of a gap in it has to be within the tolerance of both ends, so the gap can be nearly twice the tolerance.
 - A circle's points are 360 straight pieces, or more if those would cut into it by over 1% of the tolerance. A circle that only fits by that last 1% may not be offered.

@@ -40,8 +40,8 @@ Draw points by joining each to the next with round ends. A tap is a single point
 | `smoothing` | 12 | How far around each point a slow stroke is averaged. Lower it for tiny writing. |
 | `prediction` | 16ms | How far past the last sample the tip looks. `0s` turns it off. |
 | `max_tip_length` | 24 | The longest that the tip gets |
-| `still_radius` | 4 | How far a pen may tremble, from one side to the other, and still count as still |
-| `hold_time` | 500ms | How long a pause brings an offer |
+| `still_radius` | 4 | The pen is still once it has been this near its latest sample for `hold_time`. That begins a pause, which lasts until a sample is over twice this far from where the pen was last still. |
+| `hold_time` | 500ms | How long the pen has to stay put before a pause begins |
 | `shape_tolerance` | 8 | How far a shape may be from what was drawn. `none` turns offers off, as a signature needs. |
 
 Lengths are in your samples' units, and the defaults suit CSS pixels. Set them as in `Stroke.new(ink.Options { shape_tolerance: none })`. A length has to be from 1e-9 to 1e12, so `smoothing` can't be 0. A width has to be from 0 to 1e12, `min_width` can't be over `max_width`, and a delay can't be negative. Building an `Options` that breaks these rules panics, so check any that come from a user.
@@ -52,7 +52,7 @@ A frame takes under a millisecond, however long the stroke is. During a pause, e
 The defaults suit a tremor of up to about 1.4 units each way. These figures are for a simulated one of 8 to 9 Hz along both axes, whose height is how far it goes each way (tests/tremor.tests).
 
 - **A large tremor is taken for small writing.** Up to a height of 2, a line drawn at 20 units a second keeps under 15% of its wobble, and has no kinks. At a height of 3, the swings are kept as corners. That line then keeps about three quarters of its wobble, in hundreds of sharp kinks, which is worse than the half or so that's kept at 100 units a second. A `smoothing` of 24 steadies it, but rounds small writing more.
-- **A wide tremor makes an offer flicker.** Stillness is measured from the latest sample, and not from the middle of the tremor. With the default `still_radius`, an offer is steady up to a height of 1.4. At 2 it comes or goes about 30 times a second, and at 3 it never comes. Set `still_radius` to three times the height. `shape_tolerance` has to be that large too, since a line ends level with the latest sample.
+- **A wide tremor delays an offer, or prevents it.** A pause can only begin at a moment when the latest sample is within `still_radius` of the whole swing. With the default, an offer is under 0.2 s late up to a height of 2. From about 2.5 it can be seconds late or never come, depending on where the samples fall in the swing, and from 2.9 it never comes. Once it has come, it stays. For a wider tremor, set `still_radius` to twice the height. `shape_tolerance` has to be three times the height, or the offer flickers, since a line ends level with the latest sample.
 
 ## The demo
 demo/main.stet draws four shaky strokes, and prints a picture of them before, during and after.

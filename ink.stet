@@ -36,8 +36,8 @@ pub data Preview {
   tail: List<Point>,
   // How many points at the end of the tail are a guess at where the pen is going.
   predicted: Size,
-  // While the pen holds still, a shape that fits the stroke, if there is one. To accept it, keep
-  // its points in place of the stroke's.
+  // During a pause, a shape that fits the stroke, if there is one. To accept it, keep its points
+  // in place of the stroke's.
   offer: Offer?,
 }
 
@@ -47,6 +47,7 @@ pub type Stroke {
   // Every sample that `add` has accepted, in order.
   pub readonly samples: List<Sample>,
   tracer: Tracer,
+  checkpoint: pause.Checkpoint,
   // Every point that `add` has returned so far, in order.
   pub readonly settled: List<Point>,
 }
@@ -66,7 +67,13 @@ pub type Stroke {
 pub fn Stroke.new(options: Options = Options {}) -> Stroke {
   claim identical(result.options, options) and result.samples.is_empty()
 
-  Stroke { options, samples: [], tracer: Tracer.new(options), settled: [] }
+  Stroke {
+    options,
+    samples: [],
+    tracer: Tracer.new(options),
+    checkpoint: pause.Checkpoint.new(),
+    settled: [],
+  }
 }
 
 // Adds a batch of samples, and returns the points that have newly settled. If any sample is bad,
@@ -94,6 +101,7 @@ pub fn Stroke.add(edit self, batch: [Sample]) -> List<Point> fails BadSample {
   already_settled = @settled.size
   for sample in batch {
     @samples.push(sample)
+    @checkpoint.keep_up(@samples, @options)
     @settled.append(@tracer.follow(sample))
   }
 
@@ -131,7 +139,7 @@ pub fn Stroke.preview(self, now: Duration) -> Preview {
 }
 
 fn Stroke.offer(self, now: Duration) -> Offer? {
-  if @options.shape_tolerance is none or not pause.is_holding(@samples, now, @options) {
+  if @options.shape_tolerance is none or not @checkpoint.is_paused(@samples, now, @options) {
     return none
   }
 

@@ -16,8 +16,8 @@ pub data Options {
   // How far past the last sample the tip looks. At 0s there's no tip.
   prediction: Delay = 16ms,
   max_tip_length: Length = 24.0,
-  // The pen counts as still while it has been this near its latest sample. So this has to cover a
-  // tremor's whole swing, from one side to the other.
+  // The pen counts as still while it has been this near its latest sample. A pause begins when
+  // it's still, and lasts until a sample is over twice this far from where it was last still.
   still_radius: Length = 4.0,
   // How long the pen has to be still before a shape is offered.
   hold_time: Delay = 500ms,

@@ -1,9 +1,57 @@
+// Decides whether the pen has paused. It takes more movement to end a pause than to prevent one, so
+// that a shaky hand keeps its offer.
+
 import ./options { Options }
 import ./pen { Position, Sample }
 
+// The pause's spot as it was after a stroke's first `count` samples. Only the pen's last stillness
+// matters, and it takes a whole hold time's samples to confirm one. So the later samples are judged
+// many at a time, newest first.
+pub type Checkpoint { count: Size = 0, spot: Position? = none }
+
+pub fn Checkpoint.new() -> Checkpoint { Checkpoint {} }
+
+// Moves up to the latest sample, if that's far enough on in time or place. When it does so only
+// affects speed: sooner would cost `add` more, and later would cost each preview more.
+pub fn Checkpoint.keep_up(edit self, samples: [Sample], options: Options) {
+  require @count < samples.size
+
+  oldest = samples[@count]
+  last = samples[samples.size - 1]
+  if last.time - oldest.time >= options.hold_time or has_left(last, oldest.position(), options) {
+    self = Checkpoint { count: samples.size, spot: @latest_spot(samples, options) }
+  }
+}
+
+pub fn Checkpoint.is_paused(self, samples: [Sample], now: Duration, options: Options) -> Bool {
+  is_holding(samples, now, options) or @latest_spot(samples, options) is not none
+}
+
+fn Checkpoint.latest_spot(self, samples: [Sample], options: Options) -> Position? {
+  (count, spot) = match last_still_count(samples, @count, options) {
+    some(still) => (still, samples[still - 1].position())
+    none => (@count, try @spot)
+  }
+
+  if samples[count..].any(sample => has_left(sample, spot, options)) { none } else { spot }
+}
+
+fn has_left(sample: Sample, spot: Position, options: Options) -> Bool {
+  not ((sample.position() - spot).length() <= 2.0 * options.still_radius)
+}
+
+// The most samples, and at least `least`, after which the pen was still when the next one came.
+fn last_still_count(samples: [Sample], least: Size, options: Options) -> Size? {
+  for count in reverse least..samples.size {
+    if is_holding(samples[..count], samples[count].time, options) { return count }
+  }
+
+  none
+}
+
 // Whether the pen has stayed near where it is for the whole hold time. A pen that reports nothing
 // is taken to be where it was last seen.
-pub fn is_holding(samples: [Sample], now: Duration, options: Options) -> Bool {
+fn is_holding(samples: [Sample], now: Duration, options: Options) -> Bool {
   claim result == is_still(samples, now, options)
 
   last = samples.last() else return false

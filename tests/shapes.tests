@@ -41,7 +41,7 @@ test "a trembling hold keeps the offer up, and moving on takes it back" {
     expect (stroke.preview(sample.time).offer is not none) == (sample.time >= 700ms)
   }
 
-  _ = stroke.add([sample_at(vec2(206.0, 0.0), 2200ms)])
+  _ = stroke.add([sample_at(vec2(210.0, 0.0), 2200ms)])
   expect stroke.preview(2200ms).offer is none
   expect stroke.preview(2700ms).offer is not none
 }

@@ -84,13 +84,22 @@ test "an offer comes on time and stays, if the still radius covers the tremor's 
   expect offer_changes(3.0, Options { still_radius: 9.0 }) == [496ms]
 }
 
-test "limit: with a wider swing the offer flickers, or never comes" {
-  expect offer_changes(1.5).size > 1
-  expect 70 < offer_changes(2.0).size < 85
-  expect offer_changes(3.0).is_empty()
+test "an offer comes on time and stays, with a tremor of up to 2" {
+  expect offer_changes(each(1.5, 2.0)) == [504ms]
 }
 
-test "limit: a line's offer also flickers if the tolerance doesn't cover the swing" {
+test "limit: with a wider swing the offer comes late, or never" {
+  expect offer_changes(each(2.5, 2.8)) == [704ms]
+  expect offer_changes(each(2.9, 3.0)).is_empty()
+}
+
+test "a still radius of twice the height brings a wide tremor's offer promptly" {
+  height = each(3.0, 4.0, 6.0)
+  options = Options { still_radius: 2.0 * height, shape_tolerance: 3.0 * height }
+  expect offer_changes(height, options) is [came] and came < 700ms
+}
+
+test "limit: a line's offer flickers if the tolerance doesn't cover the swing" {
   expect offer_changes(4.0, Options { still_radius: 12.0 }).size > 1
   expect offer_changes(4.0, Options { still_radius: 12.0, shape_tolerance: 12.0 }).size == 1
 }
