@@ -11,16 +11,24 @@ pub type Checkpoint { count: Size = 0, spot: Position? = none }
 
 pub fn Checkpoint.new() -> Checkpoint { Checkpoint {} }
 
-// Moves up to the latest sample, if that's far enough on in time or place. When it does so only
-// affects speed: sooner would cost `add` more, and later would cost each preview more.
+// Call this after each new sample.
 pub fn Checkpoint.keep_up(edit self, samples: [Sample], options: Options) {
-  require @count < samples.size
+  require @count <= samples.size
 
-  oldest = samples[@count]
-  last = samples[samples.size - 1]
-  if last.time - oldest.time >= options.hold_time or has_left(last, oldest.position(), options) {
+  if @is_far_behind(samples, options) {
     self = Checkpoint { count: samples.size, spot: @latest_spot(samples, options) }
   }
+}
+
+// This only affects speed: moving up sooner costs `add` more, and later costs each preview more.
+// The limit on the number of samples grows with the stroke, since one hold time may span all of it.
+fn Checkpoint.is_far_behind(self, samples: [Sample], options: Options) -> Bool {
+  require @count <= samples.size
+
+  [oldest, .., last] = samples[@count..] else return false
+  last.time - oldest.time >= options.hold_time
+    or has_left(last, oldest.position(), options)
+    or samples.size - @count > @count / 64
 }
 
 pub fn Checkpoint.is_paused(self, samples: [Sample], now: Duration, options: Options) -> Bool {
@@ -42,12 +50,56 @@ fn has_left(sample: Sample, spot: Position, options: Options) -> Bool {
 
 // The most samples, and at least `least`, after which the pen was still when the next one came.
 fn last_still_count(samples: [Sample], least: Size, options: Options) -> Size? {
+  require least <= samples.size
+
+  var is_ruled_out = List.filled(samples.size - least, false)
   for count in reverse least..samples.size {
-    if is_holding(samples[..count], samples[count].time, options) { return count }
+    if is_ruled_out[count - least] { continue }
+    since = try hold_start(samples[..count], samples[count].time, options)
+
+    // A pen that drifts may be too far from just the oldest sample, which a search would reach
+    // last.
+    if not is_near(samples[since], samples[count - 1], options) { continue }
+    outlier = find_outlier(samples[..count], since, options) else return count
+
+    // Without this, each of these would have to search all the way back to the same outlier.
+    for earlier in max(least, outlier + 1)..count {
+      if not is_near(samples[outlier], samples[earlier - 1], options) {
+        is_ruled_out[earlier - least] = true
+      }
+    }
   }
 
   none
 }
+
+// The index of the latest sample that's at least the hold time old.
+fn hold_start(samples: [Sample], now: Duration, options: Options) -> Size? {
+  Size.of(samples.partition_point(sample => now - sample.time >= options.hold_time) - 1)
+}
+
+// The index of a sample, from `since` on, that's too far from the last one. Having met one, it
+// looks as far back again and takes the furthest, since that will be too far from more of the
+// others.
+fn find_outlier(samples: [Sample], since: Size, options: Options) -> Size? {
+  require since < samples.size
+
+  last = samples[samples.size - 1]
+  latest =
+    since + try samples[since..].find_last_where(sample => not is_near(sample, last, options))
+  var furthest = latest
+  for at in max(since, 2 * latest - samples.size)..latest {
+    if distance(samples[at], last) > distance(samples[furthest], last) { furthest = at }
+  }
+
+  furthest
+}
+
+fn is_near(sample: Sample, latest: Sample, options: Options) -> Bool {
+  distance(sample, latest) <= options.still_radius
+}
+
+fn distance(one: Sample, other: Sample) -> F64 { (one.position() - other.position()).length() }
 
 // Whether the pen has stayed near where it is for the whole hold time. A pen that reports nothing
 // is taken to be where it was last seen.
@@ -56,7 +108,7 @@ fn is_holding(samples: [Sample], now: Duration, options: Options) -> Bool {
 
   last = samples.last() else return false
   for sample in reverse samples {
-    if not ((sample.position() - last.position()).length() <= options.still_radius) { return false }
+    if not is_near(sample, last, options) { return false }
     if max(now, last.time) - sample.time >= options.hold_time { return true }
   }
 
