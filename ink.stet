@@ -57,6 +57,10 @@ pub type Stroke {
     some(tracer.Replay { tracer: @tracer, settled: @settled }),
   )
 
+  // So does the pause.
+  claim pen.is_in_order(@samples)
+  claim @checkpoint.agrees_with(@samples, @options)
+
   // The tracer keeps track of both ends of the pen's path.
   claim if @samples.first() is some(first) and @samples.last() is some(last) {
     @tracer.begins_at(first.position(), @settled)

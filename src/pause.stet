@@ -2,7 +2,7 @@
 // that a shaky hand keeps its offer.
 
 import ./options { Options }
-import ./pen { Position, Sample }
+import ./pen { Position, Sample, is_in_order }
 
 // The pause's spot as it was after a stroke's first `count` samples. Only the pen's last stillness
 // matters, and it takes a whole hold time's samples to confirm one. So the later samples are judged
@@ -14,6 +14,8 @@ pub fn Checkpoint.new() -> Checkpoint { Checkpoint {} }
 // Call this after each new sample.
 pub fn Checkpoint.keep_up(edit self, samples: [Sample], options: Options) {
   require @count <= samples.size
+  proved require is_in_order(samples), @agrees_with(samples, options)
+  claim @agrees_with(samples, options)
 
   if @is_far_behind(samples, options) {
     self = Checkpoint { count: samples.size, spot: @latest_spot(samples, options) }
@@ -32,16 +34,26 @@ fn Checkpoint.is_far_behind(self, samples: [Sample], options: Options) -> Bool {
 }
 
 pub fn Checkpoint.is_paused(self, samples: [Sample], now: Duration, options: Options) -> Bool {
+  require @count <= samples.size
+  proved require is_in_order(samples), @agrees_with(samples, options)
+  claim result == has_paused(samples, now, options)
+
   is_holding(samples, now, options) or @latest_spot(samples, options) is not none
 }
 
 fn Checkpoint.latest_spot(self, samples: [Sample], options: Options) -> Position? {
+  require @count <= samples.size
+  proved require is_in_order(samples), @agrees_with(samples, options)
+  claim identical(result, spot_after(samples, options))
+
   (count, spot) = match last_still_count(samples, @count, options) {
-    some(still) => (still, samples[still - 1].position())
-    none => (@count, try @spot)
+    some(still) => (still, some(samples[still - 1].position()))
+    none => (@count, @spot)
   }
 
-  if samples[count..].any(sample => has_left(sample, spot, options)) { none } else { spot }
+  proof spot_stays_until_left(samples, count, samples.size, spot, options)
+  place = try spot
+  if samples[count..].any(sample => has_left(sample, place, options)) { none } else { place }
 }
 
 fn has_left(sample: Sample, spot: Position, options: Options) -> Bool {
@@ -51,9 +63,21 @@ fn has_left(sample: Sample, spot: Position, options: Options) -> Bool {
 // The most samples, and at least `least`, after which the pen was still when the next one came.
 fn last_still_count(samples: [Sample], least: Size, options: Options) -> Size? {
   require least <= samples.size
+  proved require is_in_order(samples)
+  claim if result is some(count) {
+    least <= count < samples.size and was_still(samples, count, options)
+  }
+
+  claim every count in least..samples.size {
+    if was_still(samples, count, options) { result is some(last) and count <= last }
+  }
 
   var is_ruled_out = List.filled(samples.size - least, false)
   for count in reverse least..samples.size {
+    invariant every other in least..samples.size {
+      if other >= count or is_ruled_out[other - least] { not was_still(samples, other, options) }
+    }
+
     if is_ruled_out[count - least] { continue }
     since = try hold_start(samples[..count], samples[count].time, options)
 
@@ -75,6 +99,12 @@ fn last_still_count(samples: [Sample], least: Size, options: Options) -> Size? {
 
 // The index of the latest sample that's at least the hold time old.
 fn hold_start(samples: [Sample], now: Duration, options: Options) -> Size? {
+  proved require is_in_order(samples)
+  claim if result is some(since) { since < samples.size }
+  claim every at, sample in samples {
+    (now - sample.time >= options.hold_time) == (result is some(since) and at <= since)
+  }
+
   Size.of(samples.partition_point(sample => now - sample.time >= options.hold_time) - 1)
 }
 
@@ -83,6 +113,14 @@ fn hold_start(samples: [Sample], now: Duration, options: Options) -> Size? {
 // others.
 fn find_outlier(samples: [Sample], since: Size, options: Options) -> Size? {
   require since < samples.size
+  claim match result {
+    some(at) => since <= at < samples.size and any far in since..samples.size {
+      not is_near(samples[far], samples[samples.size - 1], options)
+    }
+    none => every at in since..samples.size {
+      is_near(samples[at], samples[samples.size - 1], options)
+    }
+  }
 
   last = samples[samples.size - 1]
   latest =
@@ -142,4 +180,44 @@ spec fn spot_after(samples: [Sample], options: Options) -> Position? {
   }
 
   if (last.position() - spot).length() <= 2.0 * options.still_radius { spot } else { none }
+}
+
+// Whether the pen was still after this many samples, by the time that the next one came.
+spec fn was_still(samples: [Sample], count: Int, options: Options) -> Bool {
+  0 < count < samples.size and is_still(samples[..count], samples[count].time, options)
+}
+
+pub spec fn Checkpoint.agrees_with(self, samples: [Sample], options: Options) -> Bool {
+  @count <= samples.size and identical(@spot, spot_after(samples[..@count], options))
+}
+
+// If the pen isn't still again, the spot that it had when `samples[from]` came can only be lost.
+proof fn spot_stays_until_left(
+  samples: [Sample],
+  from: Int,
+  to: Int,
+  spot: Position?,
+  options: Options,
+) {
+  require 0 <= from <= to <= samples.size
+  require every count in from + 1..to { not was_still(samples, count, options) }
+  require if was_still(samples, from, options) {
+    from < to and identical(spot, some(samples[from - 1].position()))
+  } else {
+    identical(spot, spot_after(samples[..from], options))
+  }
+
+  claim identical(
+    spot_after(samples[..to], options),
+    if spot is some(place) and any at in from..to { has_left(samples[at], place, options) } {
+      none
+    } else {
+      spot
+    },
+  )
+
+  if to > from {
+    prove identical(samples[..to][..to - 1], samples[..to - 1])
+    if to > from + 1 { spot_stays_until_left(samples, from, to - 1, spot, options) }
+  }
 }

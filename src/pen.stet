@@ -64,6 +64,12 @@ pub spec fn can_follow(previous: Sample?, batch: [Sample]) -> Bool {
   }
 }
 
+pub spec fn is_in_order(samples: [Sample]) -> Bool {
+  every later in 0..samples.size {
+    every earlier in 0..later { samples[earlier].time <= samples[later].time }
+  }
+}
+
 pub spec fn starts_at(points: [Point], position: Position) -> Bool {
   points.first() is some(first) and is_same_place(first.position(), position)
 }
