@@ -1,11 +1,7 @@
 # Notes
 
 ## Open questions
-- **Which matters more: a large tremor or small writing?** A tremor of height 3 has about the size and rhythm of a small zigzag, so SPEC.md's "smooths more at low speed" and "preserves sharp corners" conflict there. The corners win, unless the caller raises `smoothing`.
-- **Should a small scribble ever become a circle?** One that's about 20 across and goes around a clear middle can, since it's within the default tolerance of one. SPEC.md allows that. Refusing a circle that doubles back, as a line is, would stop many, but also a circle that's gone over twice.
-- **Is a sample from far in the future a bad one?** Today it's accepted, since it looks like a long silence. If it was a glitch of the clock, every later sample of that stroke is refused for going backward. The alternative is a limit on the time between samples, which would refuse a real long rest.
-- **What does a shape have to fit: the samples or the smoothed ink?** SPEC.md doesn't say, so it has to fit both, and the ink has to cover the whole shape too.
-- **Who turns the stroke into a shape?** SPEC.md says both "straightening" and "offers". The package only offers, and the caller decides, since a signature must never be replaced.
+None.
 
 ## Rules that must always hold
 1. Ink that has settled never moves, and the finished stroke begins with all of it. Only a shape that I accept replaces it.
@@ -23,10 +19,12 @@
 - A corner is an abrupt turn of 65° or more, or of 90° in writing that's smaller than `smoothing`. Gentler ones are rounded a little.
 - A turn is measured after close samples are merged, which can blunt it. So a slow pen's corner can take 70°, or 105° in writing that's two thirds of `smoothing`. At about half of `smoothing` or less, even a sharper one may be rounded.
 - A fast pen's corner can fall between two samples, which then show two gentler turns. So from about 500 units a second at 125 samples a second, a right angle may be rounded. A jitter of 1 also hides about one right angle in 50.
+- Corners and small writing win over a large tremor, which looks like them. To steady one, the caller raises `smoothing`.
 - Smoothing is halved at a speed of one `smoothing` length in 40 ms, which is 300 units a second by default.
 - Points settle by distance and not by time, about two `smoothing` lengths behind the pen. So the tail stays provisional while the pen rests.
 - Ink points don't match samples one for one. Samples closer together than a twelfth of `smoothing` are merged, keeping the hardest pressure. So are those of a pen that jitters back over its own path, within a third of `smoothing`. Sparse ones get points on a curve between them.
 - Samples may share a time, and a preview's `now` may be earlier than the last sample. It then counts as that sample's time.
+- A sample from far in the future is accepted, as the end of a long silence.
 - There's no tip for a pen that's nearly still, has just doubled back, or has been silent for over 50 ms.
 - The tip grows to its full length over a stroke's first 32 ms.
 - The pen is still when it has been within `still_radius` of its latest sample for `hold_time`. Silence counts as staying put, up to and including the next sample's time, whether or not anyone previewed then.
@@ -34,7 +32,9 @@
 - A pause lasts until a sample lands more than twice `still_radius` from the spot, and the stroke then carries on freehand. Coming back doesn't revive it: the pen has to be still again.
 - Pauses go by the samples' own times. So a sample that's delivered late can show that a silence I previewed was no pause, and take its offer back.
 - During a pause, a shape is offered whenever it fits. The pause's own samples have to be within the tolerance too.
+- A shape has to fit both the samples and the ink, and the ink has to cover all of it. The package only offers it, and only the caller accepts it.
 - A shape has to be more than twice as wide as both the tolerance and `still_radius`, so a dot or a blot that's no bigger is never one.
+- A small scribble that's within the tolerance of a circle may be offered as one.
 - A line that doubles back by more than the tolerance isn't offered. A circle may overlap itself or double back. The middle of a gap in it has to be within the tolerance of both ends, so the gap can be nearly twice the tolerance.
 - A circle's points are 360 straight pieces, or more if those would cut into it by over 1% of the tolerance. A circle that only fits by that last 1% may not be offered.
 - A shape has one width, which is the stroke's mean along its length.

@@ -34,6 +34,8 @@ Draw points by joining each to the next with round ends. A tap is a single point
 
 `add` fails with `BadSample`, and takes none of the batch, if a coordinate isn't within ±1e12, a pressure isn't from 0 to 1, or time goes backward. The failure has the sample's index, so you can drop that one and add the rest. For a mouse, pass a constant pressure.
 
+A sample from far in the future is accepted. It looks like the end of a long silence, so it can bring an offer at once. Every sample after it is refused with `time_went_backward` until the clock catches up. So if it was a glitch, finish that stroke and start another.
+
 | Option | Default | Meaning |
 |-|-|-|
 | `min_width`, `max_width` | 1, 4 | The width at no pressure and at full pressure |

@@ -1,5 +1,5 @@
 // When a pause begins and ends, as seen by whether a straight line is offered.
-import ink { Options, Sample, Stroke }
+import ink { BadSample, Options, Sample, Stroke }
 import math { tau }
 import random
 import vectors { vec2 }
@@ -68,6 +68,21 @@ test "the samples of a pause have to be within the tolerance too" {
   samples = line() + [sample_at(vec2(200.0, 7.0), 1100ms)]
   expect is_line_offered(stroke_of(samples), 1100ms)
   expect not is_line_offered(stroke_of(samples, Options { shape_tolerance: 2.0 }), 1100ms)
+}
+
+test "a sample from far in the future ends a long silence, and the clock has to catch up" {
+  var stroke = stroke_of(line() + [on_axis(206.0, 1000h)])
+  expect is_line_offered(stroke, 510ms)
+  expect stroke.add([on_axis(212.0, 520ms)]) fails BadSample { index: 0, flaw: :time_went_backward }
+  _ = stroke.add([on_axis(212.0, 1000h)])
+  expect stroke.finish().last()?.x == 212.0
+}
+
+test "a sample that's delivered late can show that a silence was no pause" {
+  var stroke = stroke_of(line())
+  expect is_line_offered(stroke, 1000ms)
+  _ = stroke.add([on_axis(206.0, 900ms)])
+  expect not is_line_offered(stroke, 1000ms)
 }
 
 test "slow tracing is never a pause" {
