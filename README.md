@@ -53,7 +53,11 @@ A frame takes under a millisecond, however long the stroke is. During a pause, e
 ## Limits
 The defaults suit a tremor of up to about 1.4 units each way. These figures are for a simulated one of 8 to 9 Hz along both axes, whose height is how far it goes each way (tests/tremor.tests).
 
-- **A large tremor is taken for small writing.** Up to a height of 2, a line drawn at 20 units a second keeps under 15% of its wobble, and has no kinks. At a height of 3, the swings are kept as corners. That line then keeps about three quarters of its wobble, in hundreds of sharp kinks, which is worse than the half or so that's kept at 100 units a second. A `smoothing` of 24 steadies it, but rounds small writing more.
+- **A large tremor is taken for small writing, and sooner in a slower line.** Its swings are then kept as kinks, or turns of over 60°. A `smoothing` of 24 steadies a height of 3 at 20 units a second, but rounds small writing more.
+  - At a height of 2 and 20 units a second, a line's middle keeps under 15% of its wobble, and has no kinks. Its ends typically have 2 to 6, within about 4 units of them. Depending on where in a swing the pen lands and lifts, there can be none, or a dozen within 8 units.
+  - At a height of 2.5 and that speed, a line 400 long has about 300 kinks.
+  - At a height of 2 and 5 units a second, it has about 1,800.
+  - At a height of 3 and 20 units a second, it keeps about three quarters of its wobble, which is worse than the half or so that's kept at 100 units a second.
 - **A wide tremor delays an offer, or prevents it.** A pause can only begin at a moment when the latest sample is within `still_radius` of the whole swing. With the default, an offer is under 0.2 s late up to a height of 2. From about 2.5 it can be seconds late or never come, depending on where the samples fall in the swing, and from 2.9 it never comes. Once it has come, it stays. For a wider tremor, set `still_radius` to twice the height. `shape_tolerance` has to be three times the height, or the offer flickers, since a line ends level with the latest sample.
 
 ## The demo

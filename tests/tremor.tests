@@ -29,7 +29,7 @@ fn wobble_kept(points: [Point], height: F64) -> F64 {
 
 fn kinks(points: [Point]) -> Int { turns(points).count(turn => turn > 65.0) }
 
-test "a tremor of up to 2 leaves no kinks, and is smoothed most in a slow line" {
+test "a tremor of up to 2 leaves no kinks in a line's middle, and is smoothed most in a slow one" {
   height = each(0.5, 1.0, 2.0)
   slow = trembling_line(height, 20.0)
   medium = trembling_line(height, 100.0)
@@ -37,6 +37,48 @@ test "a tremor of up to 2 leaves no kinks, and is smoothed most in a slow line" 
   expect wobble_kept(slow, height) < 0.15 and wobble_kept(medium, height) < 0.4
   expect wobble_kept(fast, height) > 0.8
   expect kinks(slow) == 0 and kinks(medium) == 0 and kinks(fast) == 0
+}
+
+// Draws a line 400 long, which begins partway through the tremor. Returns how far each turn of over
+// 60° is from the nearer end.
+fn sharp_turns(height: F64, speed: F64, start: Duration) -> List<F64> {
+  samples = through([(0.0, 0.0), (400.0, 0.0)], speed)
+    .map(sample => Sample { ..sample, time: start + sample.time })
+
+  points = ink_of(with_tremor(samples, height))
+  var distances = List<F64>()
+  for at, turn in turns(points) {
+    if turn > 60.0 {
+      distances.push(min(points[at + 1].x, 400.0 - points[at + 1].x).abs())
+    }
+  }
+
+  distances
+}
+
+fn tremor_starts() -> List<Duration> { List.filled_by(21, at => 251ms * at) }
+
+fn median_sharp_turns(height: F64, speed: F64) -> Int {
+  counts = tremor_starts().map(start => sharp_turns(height, speed, start).size).sorted()
+  counts[counts.size / 2]
+}
+
+test "a tremor of 1 leaves no sharp turns, even at a slow line's ends" {
+  speed = each(5.0, 20.0)
+  expect tremor_starts().all(start => sharp_turns(1.0, speed, start).is_empty())
+}
+
+test "limit: a tremor of 2 leaves a few sharp turns near a slow line's ends" {
+  expect median_sharp_turns(1.4, 20.0) == 0
+  expect 2 <= median_sharp_turns(2.0, 20.0) <= 6
+  distances = tremor_starts().flat_map(start => sharp_turns(2.0, 20.0, start))
+  expect largest(distances) < 8.0
+  expect distances.count(distance => distance < 4.5) > distances.size * 3 / 4
+}
+
+test "limit: a wider tremor or a slower line has sharp turns all along" {
+  expect 270 < median_sharp_turns(2.5, 20.0) < 330
+  expect 1700 < median_sharp_turns(2.0, 5.0) < 1900
 }
 
 test "limit: a tremor of 3 is taken for small writing, most of all in a slow line" {
