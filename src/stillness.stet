@@ -1,11 +1,11 @@
 // Says whether the pen is still, and finds when it last was.
 
-import ./options
-import ./pen
+import ./options { Options }
+import ./pen { Sample, is_in_order }
 
 // Whether the pen has stayed near where it is for the whole hold time. A pen that reports nothing
 // is taken to be where it was last seen.
-pub fn is_holding(samples: [pen.Sample], now: Duration, options: options.Options) -> Bool {
+pub fn is_holding(samples: [Sample], now: Duration, options: Options) -> Bool {
   claim result == is_still(samples, now, options)
 
   last = samples.last() else return false
@@ -19,9 +19,9 @@ pub fn is_holding(samples: [pen.Sample], now: Duration, options: options.Options
 
 // How many samples there were when the pen was last still, counting each silence up to the next
 // sample's time. It only tries counts from `least` on, and leaves out the silence at the end.
-pub fn last_still_count(samples: [pen.Sample], least: Size, options: options.Options) -> Size? {
+pub fn last_still_count(samples: [Sample], least: Size, options: Options) -> Size? {
   require least <= samples.size
-  proved require pen.is_in_order(samples)
+  proved require is_in_order(samples)
   claim if result is some(count) {
     least <= count < samples.size and was_still(samples, count, options)
   }
@@ -55,8 +55,8 @@ pub fn last_still_count(samples: [pen.Sample], least: Size, options: options.Opt
 }
 
 // The index of the latest sample that's at least the hold time old.
-fn hold_start(samples: [pen.Sample], now: Duration, options: options.Options) -> Size? {
-  proved require pen.is_in_order(samples)
+fn hold_start(samples: [Sample], now: Duration, options: Options) -> Size? {
+  proved require is_in_order(samples)
   claim if result is some(since) { since < samples.size }
   claim every at, sample in samples {
     (now - sample.time >= options.hold_time) == (result is some(since) and at <= since)
@@ -67,7 +67,7 @@ fn hold_start(samples: [pen.Sample], now: Duration, options: options.Options) ->
 
 // The index of a sample, from `since` on, that's too far from the last one. Having met one, it
 // looks as far back again and takes the furthest, which is likely to rule out the most.
-fn find_outlier(samples: [pen.Sample], since: Size, options: options.Options) -> Size? {
+fn find_outlier(samples: [Sample], since: Size, options: Options) -> Size? {
   require since < samples.size
   claim match result {
     some(at) => since <= at < samples.size and any far in since..samples.size {
@@ -89,16 +89,14 @@ fn find_outlier(samples: [pen.Sample], since: Size, options: options.Options) ->
   furthest
 }
 
-fn is_near(sample: pen.Sample, latest: pen.Sample, options: options.Options) -> Bool {
+fn is_near(sample: Sample, latest: Sample, options: Options) -> Bool {
   distance(sample, latest) <= options.still_radius
 }
 
-fn distance(one: pen.Sample, other: pen.Sample) -> F64 {
-  (one.position() - other.position()).length()
-}
+fn distance(one: Sample, other: Sample) -> F64 { (one.position() - other.position()).length() }
 
 // Some sample is at least the hold time old, and it and all that follow it are near the last one.
-pub spec fn is_still(samples: [pen.Sample], now: Duration, options: options.Options) -> Bool {
+pub spec fn is_still(samples: [Sample], now: Duration, options: Options) -> Bool {
   samples.last() is some(last) and any since in 0..samples.size {
     max(now, last.time) - samples[since].time >= options.hold_time
       and every at in since..samples.size {
@@ -108,6 +106,6 @@ pub spec fn is_still(samples: [pen.Sample], now: Duration, options: options.Opti
 }
 
 // Whether the pen was still after this many samples, by the time that the next one came.
-pub spec fn was_still(samples: [pen.Sample], count: Int, options: options.Options) -> Bool {
+pub spec fn was_still(samples: [Sample], count: Int, options: Options) -> Bool {
   0 < count < samples.size and is_still(samples[..count], samples[count].time, options)
 }
