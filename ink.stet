@@ -57,7 +57,7 @@ pub type Stroke {
     some(tracer.Replay { tracer: @tracer, settled: @settled }),
   )
 
-  // So does the pause.
+  // The same goes for the pause, whose search relies on the samples being in order.
   claim pen.is_in_order(@samples)
   claim @checkpoint.agrees_with(@samples, @options)
 

@@ -109,8 +109,5 @@ proof fn spot_stays_until_left(
     },
   )
 
-  if to > from {
-    prove identical(samples[..to][..to - 1], samples[..to - 1])
-    if to > from + 1 { spot_stays_until_left(samples, from, to - 1, spot, options) }
-  }
+  if to > from + 1 { spot_stays_until_left(samples, from, to - 1, spot, options) }
 }
