@@ -1,7 +1,7 @@
 # Notes
 
 ## Open questions
-None.
+- **Does rule 10 have to hold for input that's built to break it?** It holds for tremors, orbits, drifts and jolts, on any clock. But a huge burst whose samples each miss stillness by a hair, in different directions, is slow (README.md, Limits). Ruling that out would take a spatial index, or a stillness that's only approximate. Stillness has to stay exact, and no hand draws such a burst, so it's left.
 
 ## Rules that must always hold
 1. Ink that has settled never moves, and the finished stroke begins with all of it. Only a shape that I accept replaces it.

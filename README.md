@@ -60,6 +60,8 @@ The defaults suit a tremor of up to about 1.4 units each way. These figures are 
   - At a height of 3 and 20 units a second, it keeps about three quarters of its wobble, which is worse than the half or so that's kept at 100 units a second.
 - **A wide tremor delays an offer, or prevents it.** A pause can only begin at a moment when the latest sample is within `still_radius` of the whole swing. With the default, an offer is under 0.2 s late up to a height of 2. From about 2.5 it can be seconds late or never come, depending on where the samples fall in the swing, and from 2.9 it never comes. Once it has come, it stays. For a wider tremor, set `still_radius` to twice the height. `shape_tolerance` has to be three times the height, or the offer flickers, since a line ends level with the latest sample.
 
+A contrived hold can be slow, if a huge number of samples come within one hold time and each only just misses being still, in a direction of its own. With 100,000 on a circle of radius 3 and then 100,000 on one of radius 1.001, all at one time, adding them takes about a second. At 1.000001 it takes 12 s, and a nearer miss can take longer.
+
 ## The demo
 demo/main.stet draws four shaky strokes, and prints a picture of them before, during and after.
 
@@ -68,13 +70,14 @@ demo/main.stet draws four shaky strokes, and prints a picture of them before, du
 ## What's proved
 - No call panics, and `add`, `preview` and `finish` always come to an end, whatever the samples or time, and with any valid options. Running out of memory isn't covered.
 - Settled points never change. `add` only appends to them, returns exactly what it appended, and the finished stroke begins with them.
-- The same samples and options give bit-for-bit the same settled points and finished stroke, however they're batched and whenever you preview (proved.stet).
+- The same samples and options give bit-for-bit the same settled points, finished stroke and offer at a given time, however they're batched and whenever you preview (proved.stet).
 - Neither `add` nor `finish` runs the predictor, and the finished stroke is exactly the settled points and then the tail without its predicted points.
 - The finished stroke starts exactly at the first sample, and ends exactly at the last.
 - A batch is refused exactly when it has a bad sample. The stroke is then unchanged, and the failure has the index of the first bad one.
-- A shape is only offered after a pause: the pen has been within `still_radius` of its latest sample for the hold time. Silence counts as staying put.
+- A shape is only offered during a pause. One begins when the pen is still: it has been within `still_radius` of its latest sample for the hold time, and silence counts as staying put. It lasts until a sample lands more than twice `still_radius` from where the pen was last still.
+- Throughout a pause, every preview offers whatever shape the fit finds. So an offer stays until the pause ends, or the fit finds none. That it finds the shapes that it should is only tested.
 
-The proofs don't say where the ink goes between its ends, how wide it is, which flaw a refusal names, or that any shape or tip is ever given.
+The proofs don't say where the ink goes between its ends, how wide it is, which flaw a refusal names, or that any shape ever fits or any tip is given.
 
 ## What's checked on every call
 A shape is only offered if every sample and every point of the ink is within the tolerance of both its `shape` and the lines through its `points`. It's proved that no offer skips these checks. The distance formulas that they use are only tested, against separate ones.
@@ -90,6 +93,7 @@ These are tested on examples, or on generated strokes with most options left at 
 - The ink covers the whole of an offered shape, and keeps within the tolerance between its own points too.
 - An offer's points follow its shape, and good lines and circles do get offered.
 - A trembling rest barely changes an offer's shape or width, wherever it is and however long.
+- A hold of 200,000 samples costs about as much to add as drawing does, even if they share a time, apart from the limit above (test/long_hold.stet).
 - Slow strokes are smoothed more, within the limits above, even if the pen jitters or only reports whole units.
 - The tip is near where the pen goes next, even on a coarse clock or at the start of a jittery stroke.
 - A turn just over the angles in NOTES.md stays sharp, and one just under is rounded.
