@@ -93,7 +93,7 @@ These are tested on examples, or on generated strokes with most options left at 
 - The ink covers the whole of an offered shape, and keeps within the tolerance between its own points too.
 - An offer's points follow its shape, and good lines and circles do get offered.
 - A trembling rest barely changes an offer's shape or width, wherever it is and however long.
-- A hold of 200,000 samples costs about as much to add as drawing does, even if they share a time, apart from the limit above (test/long_hold.stet).
+- A hold of 200,000 samples takes a fraction of a second to add, even if they share a time, apart from the limit above (test/long_hold.stet).
 - Slow strokes are smoothed more, within the limits above, even if the pen jitters or only reports whole units.
 - The tip is near where the pen goes next, even on a coarse clock or at the start of a jittery stroke.
 - A turn just over the angles in NOTES.md stays sharp, and one just under is rounded.
