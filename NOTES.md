@@ -1,19 +1,22 @@
 # Notes
 
 ## Open questions
-- **Does rule 10 have to hold for input that's built to break it?** It holds for tremors, orbits, drifts and jolts, on any clock. But a huge burst whose samples each miss stillness by a hair, in different directions, is slow (README.md, Limits). Ruling that out would take a spatial index, or a stillness that's only approximate. Stillness has to stay exact, and no hand draws such a burst, so it's left.
+- **Is a side or a corner "drawn" whenever all of it is within the tolerance of the ink?** Rule 13 is read that way, since the ticket allows any gap that the tolerance does. So a small ring can be offered as a square if circles and ellipses aren't allowed, and a side that's barely over twice the tolerance can be nearly all gap. A stricter reading would need a rule for how sharp a corner has to be, and how much of a side has to be inked.
 
 ## Rules that must always hold
 1. Ink that has settled never moves, and the finished stroke begins with all of it. Only a shape that I accept replaces it.
 2. I get the same settled points however I batch the samples, and whenever I draw my frames.
 3. A predicted point never ends up in my finished stroke.
-4. I'm only offered a shape during a pause, and only one that's within my tolerance of what was drawn. That goes for the points that I keep too.
+4. I'm only offered a shape during a pause, and only one that's within my tolerance of what was drawn. That goes for a leveled shape, and for the points that I keep too.
 5. The ink goes where the pen went: it starts and ends at the pen, keeps its sharp corners, never strays far and leaves out no part of the path.
 6. A bad sample is refused, and can't spoil the stroke.
 7. No call crashes or hangs, whatever I draw.
 8. Once I have an offer, it stays until the pause ends or no shape fits.
 9. The offer at a given time is the same however I batched the samples, and whenever I previewed before.
-10. A long hold doesn't make adding samples slower and slower, even if they share a time.
+10. A long hold doesn't make adding samples slower and slower, even if they share a time. A burst that's built to break this is exempt (README.md, Limits).
+11. I'm never offered a kind of shape that I didn't allow.
+12. Allowing more kinds may change an offer, but never turns it into none.
+13. I'm never offered a side or a corner that I didn't draw.
 
 ## Other rules
 - A corner is an abrupt turn of 65° or more, or of 90° in writing that's smaller than `smoothing`. Gentler ones are rounded a little.
@@ -33,8 +36,14 @@
 - Pauses go by the samples' own times. So a sample that's delivered late can show that a silence I previewed was no pause, and take its offer back.
 - During a pause, a shape is offered whenever it fits. The pause's own samples have to be within the tolerance too.
 - A shape has to fit both the samples and the ink, and the ink has to cover all of it. The package only offers it, and only the caller accepts it.
-- A shape has to be more than twice as wide as both the tolerance and `still_radius`, so a dot or a blot that's no bigger is never one.
+- A shape has to be more than twice as wide as both the tolerance and `still_radius`, so a dot or a blot that's no bigger is never one. A rectangle, an ellipse or a triangle has to be that wide where it's narrowest: its short side, short diameter or least height.
 - A small scribble that's within the tolerance of a circle may be offered as one.
 - A line that doubles back by more than the tolerance isn't offered. A circle may overlap itself or double back. The middle of a gap in it has to be within the tolerance of both ends, so the gap can be nearly twice the tolerance.
-- A circle's points are 360 straight pieces, or more if those would cut into it by over 1% of the tolerance. A circle that only fits by that last 1% may not be offered.
+- A rectangle, an ellipse or a triangle may start anywhere, go either way, overlap itself or have a gap. All of the ink has to be within the tolerance of its outline, and all of its outline as near the ink.
+- Among the allowed kinds that fit, a line wins. If a circle is among them, an ellipse drops out unless its long radius is at least 1.25 times its short one. Of the rest, the nearest wins, by the ink's mean distance from it. A tie goes to the circle, then the ellipse, then the rectangle.
+- That mean is along the ink's length, leaving out the trembling of a pen at rest.
+- A winning rectangle or ellipse within 5° of level is offered with an angle of exactly 0, and the same center and size, if that fits too. Lines and triangles are never leveled.
+- An angle is in radians, from the x axis toward the y axis, over −45° and up to 45°. The width, or the first radius, lies along it.
+- A closed shape's last point is exactly its first. A rectangle has five points, and a triangle four.
+- A circle's or an ellipse's points are 360 straight pieces, or more if those would cut into it by over 1% of the tolerance. One that only fits by that last 1% may not be offered.
 - A shape has one width, which is the stroke's mean along its length.
