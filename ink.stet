@@ -27,6 +27,7 @@ pub type BadSample = pen.BadSample
 pub type Flaw = pen.Flaw
 pub type Offer = fitting.Offer
 pub type Shape = shape.Shape
+pub type Kind = shape.Kind
 pub type Line = shape.Line
 pub type Circle = shape.Circle
 

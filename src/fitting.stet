@@ -29,7 +29,9 @@ pub fn offer(samples: [Sample], ink: [Point], options: Options) -> Offer? {
   var proposals: List<Shape> = [:line(spread.line(ink))]
   if spread.circle() is some(circle) { proposals.push(:circle(circle)) }
   shape = try proposals.first_where(proposal => {
-    proposal.extent() > min_extent and proposal.fits(samples, ink, tolerance)
+    options.shape_kinds.has(proposal.kind())
+      and proposal.extent() > min_extent
+      and proposal.fits(samples, ink, tolerance)
   })
 
   // Rounding could take the mean just out of range.

@@ -1,3 +1,5 @@
+import ./shape { Kind }
+
 // A distance in the caller's units. The range keeps its square, and any ratio of two, finite.
 pub type Length = F64 where 1e-9 <= it <= 1e12
 
@@ -23,6 +25,8 @@ pub data Options {
   hold_time: Delay = 500ms,
   // How far a shape may be from what was drawn. With none, no shape is ever offered.
   shape_tolerance: Length? = 8.0,
+  // The kinds of shape that may be offered, in any order.
+  shape_kinds: List<Kind> = Kind.all,
 } where min_width <= max_width
 
 pub fn Options.width_at(self, pressure: F64) -> F64 {

@@ -17,6 +17,14 @@ pub data Line { start: Position, end: Position }
 pub data Circle { center: Position, radius: F64 }
 
 pub type Shape = line(Line) | circle(Circle)
+pub type Kind = line | circle
+
+pub fn Shape.kind(self) -> Kind {
+  match self {
+    :line(_) => :line
+    :circle(_) => :circle
+  }
+}
 
 // The distance to the nearest place on the shape's outline.
 pub fn Shape.distance_to(self, position: Position) -> F64 {

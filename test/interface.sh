@@ -8,6 +8,7 @@ Sample.position
 Shape.distance_to
 Shape.extent
 Shape.fits
+Shape.kind
 Stroke.add
 Stroke.finish
 Stroke.new

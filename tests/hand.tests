@@ -1,5 +1,5 @@
 // A simulated hand, and ways to measure what it drew.
-import ink { Options, Point, Sample, Stroke }
+import ink { Kind, Offer, Options, Point, Sample, Stroke }
 import math { tau }
 import random
 import vectors { Vec2, vec2 }
@@ -46,6 +46,15 @@ pub fn shaken(samples: [Sample], amount: F64, seed: Int = 1) -> List<Sample> {
   })
 }
 
+// Sways the pen by up to `height` along each axis, at 8.3 Hz in x and 9.4 Hz in y.
+pub fn with_tremor(samples: [Sample], height: F64) -> List<Sample> {
+  samples.map(sample => Sample {
+    ..sample,
+    x: sample.x + height * (8.3 * tau * sample.time.float_seconds()).sin(),
+    y: sample.y + height * (9.4 * tau * sample.time.float_seconds()).sin(),
+  })
+}
+
 // One step of a generated scribble. Its size runs from a tremble to a leap.
 pub data Move { x: i8, y: i8, size: MoveSize, pressure: u8, wait: u8 }
 
@@ -78,6 +87,22 @@ pub fn stroke_of(samples: [Sample], options: Options = Options {}) -> Stroke {
 
 pub fn ink_of(samples: [Sample], options: Options = Options {}) -> List<Point> {
   stroke_of(samples, options).finish()
+}
+
+// What's offered after the pen has been silent for a while.
+pub fn offer_for(samples: [Sample], options: Options = Options {}, wait: Duration = 1s) -> Offer? {
+  stroke_of(samples, options).preview(samples[samples.size - 1].time + wait).offer
+}
+
+// Measures both ways between the two drawings, with none of the package's geometry.
+pub fn expect_close_if_offered(samples: [Sample], tolerance: F64, kinds: [Kind] = Kind.all) {
+  options = Options { shape_tolerance: tolerance, shape_kinds: kinds }
+  offer = offer_for(samples, options) else return
+  outline = offer.points.map(point => point.position())
+  drawn = stroke_of(samples, options).finish().map(point => point.position())
+  expect samples.all(sample => distance_to_path(sample.position(), outline) <= tolerance)
+  expect filled_in(drawn).all(spot => distance_to_path(spot, outline) <= tolerance)
+  expect filled_in(outline).all(spot => distance_to_path(spot, drawn) <= tolerance)
 }
 
 pub fn largest(numbers: [F64]) -> F64 {

@@ -1,14 +1,9 @@
-import ink { Circle, Line, Offer, Options, Sample, Shape, Stroke }
+import ink { Circle, Line, Options, Sample, Shape, Stroke }
 import math { tau }
 import vectors { vec2 }
 import ./hand {
-  Move, Spot, around, distance_to_path, filled_in, largest, sample_at, scribble, shaken, stroke_of,
-  through,
-}
-
-// What's offered after the pen has been silent for a while.
-fn offer_for(samples: [Sample], options: Options = Options {}, wait: Duration = 1s) -> Offer? {
-  stroke_of(samples, options).preview(samples[samples.size - 1].time + wait).offer
+  Move, Spot, around, distance_to_path, expect_close_if_offered, largest, offer_for, sample_at,
+  scribble, shaken, stroke_of, through,
 }
 
 fn shaky_line_to(x: F64, y: F64) -> List<Sample> {
@@ -156,17 +151,6 @@ test "the distance to a circle agrees with a fine polygon's" (x: i8, y: i8, radi
   circle: Shape = :circle(Circle { center, radius: F64(radius) })
   polygon = around(F64(radius), 1.0, 2000).map(sample => center + sample.position())
   expect circle.distance_to(spot).is_near(distance_to_path(spot, polygon), 0.001)
-}
-
-// Measures both ways between the two drawings, with none of the package's geometry.
-fn expect_close_if_offered(samples: [Sample], tolerance: F64) {
-  options = Options { shape_tolerance: tolerance }
-  offer = offer_for(samples, options) else return
-  outline = offer.points.map(point => point.position())
-  drawn = stroke_of(samples, options).finish().map(point => point.position())
-  expect samples.all(sample => distance_to_path(sample.position(), outline) <= tolerance)
-  expect filled_in(drawn).all(spot => distance_to_path(spot, outline) <= tolerance)
-  expect filled_in(outline).all(spot => distance_to_path(spot, drawn) <= tolerance)
 }
 
 test "whatever is offered for a scribble is close to it" (moves: List<Move>, tolerance: u8) {

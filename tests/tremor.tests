@@ -1,18 +1,8 @@
 // A hand's tremor is a rhythm, which is harder to tell from drawing than noise is. The tests whose
 // titles begin with "limit" mark what README.md lists under Limits, so change the two together.
 import ink { Offer, Options, Point, Sample }
-import math { tau }
 import vectors { vec2 }
-import ./hand { around, ink_of, largest, sample_at, shaken, stroke_of, through, turns }
-
-// Sways the pen by up to `height` along each axis, at 8.3 Hz in x and 9.4 Hz in y.
-fn with_tremor(samples: [Sample], height: F64) -> List<Sample> {
-  samples.map(sample => Sample {
-    ..sample,
-    x: sample.x + height * (8.3 * tau * sample.time.float_seconds()).sin(),
-    y: sample.y + height * (9.4 * tau * sample.time.float_seconds()).sin(),
-  })
-}
+import ./hand { around, ink_of, largest, sample_at, shaken, stroke_of, through, turns, with_tremor }
 
 // The middle of the ink for a line along the x axis.
 fn trembling_line(height: F64, speed: F64, options: Options = Options {}) -> List<Point> {
