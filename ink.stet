@@ -14,6 +14,7 @@ import ./src/outline
 import ./src/pause
 import ./src/pen
 import ./src/prediction
+import ./src/rectangle
 import ./src/shape
 import ./src/tracer { Tracer }
 
@@ -30,6 +31,7 @@ pub type Shape = shape.Shape
 pub type Kind = shape.Kind
 pub type Line = shape.Line
 pub type Circle = shape.Circle
+pub type Rectangle = rectangle.Rectangle
 
 // What to draw after the settled points, for one frame only.
 pub data Preview {

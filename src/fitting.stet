@@ -1,11 +1,13 @@
-// Proposes shapes for a stroke by least squares. Whether one is close enough is for `Shape.fits`
-// and `outline.fits` to say.
+// Proposes shapes for a stroke by least squares, and chooses among those that are close enough.
+// Which those are is for `Shape.fits` and `outline.fits` to say.
 
 import vectors { vec2 }
 import ./options { Options }
 import ./outline
 import ./pen { Point, Position, Sample }
-import ./shape { Circle, Line, Shape }
+import ./readings
+import ./rectangle
+import ./shape { Circle, Kind, Line, Shape }
 
 // A shape that the caller may draw in place of the whole stroke.
 pub data Offer {
@@ -22,22 +24,73 @@ pub fn offer(samples: [Sample], ink: [Point], options: Options) -> Offer? {
   }
 
   tolerance = try options.shape_tolerance
-  spread = try Spread.of(ink, options.still_radius)
+  steps = readings.step_lengths(ink, options.still_radius)
+  spread = try Spread.of(ink, steps)
+  drawing = Drawing {
+    samples,
+    ink,
+    spread,
+    readings: readings.along(ink, steps),
+    tolerance,
+    // Any blot would fit a shape that's no bigger than the tolerance around it.
+    min_extent: 2.0 * max(tolerance, options.still_radius),
+    // Rounding could take the mean just out of range.
+    width: spread.width.clamp(options.min_width, options.max_width),
+  }
 
-  // Any blot would fit a shape that's no bigger than the tolerance around it.
-  min_extent = 2.0 * max(tolerance, options.still_radius)
-  var proposals: List<Shape> = [:line(spread.line(ink))]
-  if spread.circle() is some(circle) { proposals.push(:circle(circle)) }
-  shape = try proposals.first_where(proposal => {
-    options.shape_kinds.has(proposal.kind())
-      and proposal.extent() > min_extent
-      and proposal.fits(samples, ink, tolerance)
-  })
+  drawing.best_fit(options.shape_kinds)
+}
 
-  // Rounding could take the mean just out of range.
-  width = spread.width.clamp(options.min_width, options.max_width)
-  points = shape.outline(tolerance).map(at => Point { x: at.x, y: at.y, width })
-  if not outline.fits(points, samples, ink, tolerance) { return none }
+// A stroke, and what a shape needs in order to stand for it.
+data Drawing {
+  samples: [Sample],
+  ink: [Point],
+  spread: Spread,
+  readings: List<Position>,
+  tolerance: F64,
+  min_extent: F64,
+  width: F64,
+}
+
+fn Drawing.best_fit(self, kinds: [Kind]) -> Offer? {
+  if @fit_if_allowed(:line, kinds) is some(line) { return line }
+
+  // A tie goes to the earlier one.
+  @nearer(@fit_if_allowed(:circle, kinds), @fit_if_allowed(:rectangle, kinds))
+}
+
+fn Drawing.nearer(self, take first: Offer?, take second: Offer?) -> Offer? {
+  one = first?.shape else return second
+  other = second?.shape else return first
+  if @mean_distance(other) < @mean_distance(one) { second } else { first }
+}
+
+fn Drawing.mean_distance(self, shape: Shape) -> F64 {
+  var total = 0.0
+  for reading in @readings { total += shape.distance_to(reading) }
+  total / F64(@readings.size)
+}
+
+fn Drawing.fit_if_allowed(self, kind: Kind, kinds: [Kind]) -> Offer? {
+  if kinds.has(kind) { @offer_of(try @proposal(kind)) } else { none }
+}
+
+fn Drawing.proposal(self, kind: Kind) -> Shape? {
+  match kind {
+    :line => :line(try @spread.line(@ink))
+    :circle => :circle(try @spread.circle())
+    :rectangle => :rectangle(try rectangle.fit(@readings))
+  }
+}
+
+// Every offer is made here. Returns none unless both the shape and its points fit.
+fn Drawing.offer_of(self, shape: Shape) -> Offer? {
+  if not (shape.least_extent() > @min_extent and shape.fits(@samples, @ink, @tolerance)) {
+    return none
+  }
+
+  points = shape.outline(@tolerance).map(at => Point { x: at.x, y: at.y, width: @width })
+  if not outline.fits(points, @samples, @ink, @tolerance) { return none }
   Offer { shape, points }
 }
 
@@ -54,9 +107,11 @@ data Spread {
 }
 
 // Returns none if the ink has no length.
-fn Spread.of(ink: [Point], still_radius: F64) -> Spread? {
+fn Spread.of(ink: [Point], steps: [F64]) -> Spread? {
+  require steps.size == ink.size
+
   origin = (try ink.first()).position()
-  lengths = lengths_around(ink, still_radius)
+  lengths = lengths_around(steps)
   var total = 0.0, offsets = Position.zero(), widths = 0.0
   for at, point in ink {
     length = lengths[at]
@@ -79,37 +134,23 @@ fn Spread.of(ink: [Point], still_radius: F64) -> Spread? {
   spread
 }
 
-// The length of ink around each point, leaving out the trembling of a pen at rest. A step only
-// counts for how much further it gets from an anchor, which moves up once the ink has left it.
-fn lengths_around(ink: [Point], still_radius: F64) -> List<F64> {
-  require not ink.is_empty()
-  claim result.size == ink.size
+// Half of the step to each point, and half of the step from it.
+fn lengths_around(steps: [F64]) -> List<F64> {
+  claim result.size == steps.size
 
-  var lengths = List.filled(ink.size, 0.0), anchor = ink[0].position(), furthest = 0.0
-  for at in 1..ink.size {
-    distance = (ink[at].position() - anchor).length()
-    if distance <= furthest { continue }
-    lengths[at - 1] += (distance - furthest) / 2.0
-    lengths[at] += (distance - furthest) / 2.0
-    furthest = distance
-    if distance > still_radius {
-      anchor = ink[at].position()
-      furthest = 0.0
-    }
-  }
-
+  var lengths = steps.map(step => step / 2.0)
+  for at in 1..steps.size { lengths[at - 1] += steps[at] / 2.0 }
   lengths
 }
 
 // The line along which the ink spreads most, cut off level with the ink's two ends.
-fn Spread.line(self, ink: [Point]) -> Line {
-  require not ink.is_empty()
-
+fn Spread.line(self, ink: [Point]) -> Line? {
+  [first, .., last] = ink else return none
   angle = (2.0 * @xy).atan2(@xx - @yy) / 2.0
   axis = vec2(angle.cos(), angle.sin())
   Line {
-    start: @middle + axis * (ink[0].position() - @middle).dot(axis),
-    end: @middle + axis * (ink[ink.size - 1].position() - @middle).dot(axis),
+    start: @middle + axis * (first.position() - @middle).dot(axis),
+    end: @middle + axis * (last.position() - @middle).dot(axis),
   }
 }
 

@@ -2,7 +2,9 @@
 
 import math { pi, tau }
 import vectors { vec2 }
+import ./paths
 import ./pen { Point, Position, Sample }
+import ./rectangle { Rectangle }
 
 // A circle is drawn as enough straight pieces that they cut into it by no more than this part of
 // the tolerance.
@@ -16,13 +18,14 @@ const max_circle_pieces = 1 << 28
 pub data Line { start: Position, end: Position }
 pub data Circle { center: Position, radius: F64 }
 
-pub type Shape = line(Line) | circle(Circle)
-pub type Kind = line | circle
+pub type Shape = line(Line) | circle(Circle) | rectangle(Rectangle)
+pub type Kind = line | circle | rectangle
 
 pub fn Shape.kind(self) -> Kind {
   match self {
     :line(_) => :line
     :circle(_) => :circle
+    :rectangle(_) => :rectangle
   }
 }
 
@@ -31,6 +34,7 @@ pub fn Shape.distance_to(self, position: Position) -> F64 {
   match self {
     :line(line) => line.distance_to(position)
     :circle(circle) => ((position - circle.center).length() - circle.radius).abs()
+    :rectangle(rectangle) => rectangle.distance_to(position)
   }
 }
 
@@ -39,6 +43,15 @@ pub fn Shape.extent(self) -> F64 {
   match self {
     :line(line) => (line.end - line.start).length()
     :circle(circle) => 2.0 * circle.radius
+    :rectangle(rectangle) => vec2(rectangle.width, rectangle.height).length()
+  }
+}
+
+// The distance across a closed shape where it's narrowest, or a line's length.
+internal fn Shape.least_extent(self) -> F64 {
+  match self {
+    :line(_) | :circle(_) => @extent()
+    :rectangle(rectangle) => min(rectangle.width, rectangle.height)
   }
 }
 
@@ -62,14 +75,18 @@ fn Shape.is_traced_by(self, ink: [Point], tolerance: F64) -> Bool {
   match self {
     :line(line) => line.is_traced_by(ink, tolerance)
     :circle(circle) => circle.is_traced_by(ink, tolerance * (1.0 - max_sag))
+    :rectangle(_) => paths.are_near(@outline(tolerance), positions(ink), tolerance)
   }
 }
+
+fn positions(ink: [Point]) -> List<Position> { ink.map(point => point.position()) }
 
 // Places along the outline, to be joined by straight lines.
 internal fn Shape.outline(self, tolerance: F64) -> List<Position> {
   match self {
     :line(line) => [line.start, line.end]
     :circle(circle) => circle.outline(tolerance * max_sag)
+    :rectangle(rectangle) => rectangle.outline()
   }
 }
 

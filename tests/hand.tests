@@ -36,6 +36,18 @@ pub fn around(radius: F64, turns: F64, steps: Int, interval: Duration = 8ms) -> 
   })
 }
 
+// Goes around a box from its corner at the origin, in steps of up to 2 that are 10 ms apart.
+pub fn box(width: F64, height: F64) -> List<Sample> {
+  walk([(0.0, 0.0), (width, 0.0), (width, height), (0.0, height), (0.0, 0.0)])
+}
+
+pub fn walk(places: [(F64, F64)]) -> List<Sample> { through(places, 200.0, 10ms) }
+
+pub fn turned(samples: [Sample], degrees: F64, pivot: Spot = vec2(0.0, 0.0)) -> List<Sample> {
+  turn = vec2(degrees.to_radians().cos(), degrees.to_radians().sin())
+  samples.map(sample => sample_at(pivot + (sample.position() - pivot).rotate(turn), sample.time))
+}
+
 // Moves each sample by up to `amount` along each axis.
 pub fn shaken(samples: [Sample], amount: F64, seed: Int = 1) -> List<Sample> {
   var rng = random.new(seed)

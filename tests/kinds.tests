@@ -1,6 +1,6 @@
 // Which kinds of shape may be offered, and which one wins when several fit.
 import ink { Kind, Options, Sample }
-import ./hand { around, offer_for, through }
+import ./hand { around, box, offer_for, through }
 
 fn kind_among(kinds: [Kind], samples: [Sample]) -> Kind? {
   offer_for(samples, Options { shape_kinds: kinds })?.shape.kind()
@@ -10,6 +10,7 @@ fn neat(kind: Kind) -> List<Sample> {
   match kind {
     :line => through([(0.0, 0.0), (200.0, 0.0)], 200.0)
     :circle => around(60.0, 1.0, 200)
+    :rectangle => box(200.0, 100.0)
   }
 }
 
@@ -20,4 +21,19 @@ test "a kind is offered by default or by itself, and not if it's left out" {
   expect kind_among([kind], samples) == kind
   expect kind_among(Kind.all.filter(other => other != kind), samples) != kind
   expect kind_among([], samples) is none
+}
+
+test "a small square is only a circle if it can't be a rectangle" {
+  square = box(50.0, 50.0)
+  expect kind_among([:circle, :rectangle], square) == :rectangle
+  expect kind_among([:line], square) is none and kind_among([], square) is none
+
+  offer = offer_for(square, Options { shape_kinds: [:line, :circle] })
+  expect offer?.shape is some(:circle(circle)) and circle.radius.is_near(28.8, 0.1)
+}
+
+test "a small ring is only a rectangle if it can't be a circle" {
+  ring = around(15.0, 1.0, 100)
+  expect kind_among([:rectangle, :circle], ring) == :circle
+  expect kind_among([:rectangle], ring) == :rectangle
 }

@@ -125,7 +125,9 @@ test "an arc that's drawn there and back isn't a circle" {
 }
 
 test "a square isn't a circle, though its only samples all lie on one" {
-  expect offer_for(around(60.0, 1.0, 4)) is none
+  square = around(60.0, 1.0, 4)
+  expect offer_for(square, Options { shape_kinds: [:line, :circle] }) is none
+  expect offer_for(square)?.shape is some(:rectangle(_))
 }
 
 test "a shape has the stroke's mean width, however long the pen lingers" {

@@ -1,0 +1,52 @@
+// Measures the ink along its length, so that a slow part counts no more than a fast one.
+
+import random
+import ./pen { Point, Position }
+
+// Taking a fixed number keeps the cost of a fit the same for any stroke.
+const reading_count = 512
+
+// The length of the step to each point, leaving out the trembling of a pen at rest. A step only
+// counts for how much further it gets from an anchor, which moves up once the ink has left it.
+pub fn step_lengths(ink: [Point], still_radius: F64) -> List<F64> {
+  claim result.size == ink.size
+
+  var anchor = ink.first()?.position() else return []
+  var steps = List.filled(ink.size, 0.0), furthest = 0.0
+  for at in 1..ink.size {
+    distance = (ink[at].position() - anchor).length()
+    if distance <= furthest { continue }
+    steps[at] = distance - furthest
+    furthest = distance
+    if distance > still_radius {
+      anchor = ink[at].position()
+      furthest = 0.0
+    }
+  }
+
+  steps
+}
+
+// Cuts the ink into parts of equal length, and returns a place from each. Evenly spaced ones could
+// all fall on one spot of a figure that's drawn many times over, so they're scattered, in the same
+// way on every call.
+pub fn along(ink: [Point], steps: [F64]) -> List<Position> {
+  require steps.size == ink.size
+
+  var total = 0.0
+  for step in steps { total += step }
+  part = total / F64(reading_count)
+
+  var readings = List<Position>(), rng = random.new(0)
+  var done = 0.0, next = part * rng.float()
+  for at in 1..ink.size {
+    while readings.size < reading_count and next < done + steps[at] {
+      readings.push(ink[at - 1].position().mix(ink[at].position(), (next - done) / steps[at]))
+      next = part * (F64(readings.size) + rng.float())
+    }
+
+    done += steps[at]
+  }
+
+  readings
+}
