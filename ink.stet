@@ -17,6 +17,7 @@ import ./src/prediction
 import ./src/rectangle
 import ./src/shape
 import ./src/tracer { Tracer }
+import ./src/triangle
 
 pub type Options = options.Options
 pub type Length = options.Length
@@ -32,6 +33,7 @@ pub type Kind = shape.Kind
 pub type Line = shape.Line
 pub type Circle = shape.Circle
 pub type Rectangle = rectangle.Rectangle
+pub type Triangle = triangle.Triangle
 
 // What to draw after the settled points, for one frame only.
 pub data Preview {

@@ -8,6 +8,7 @@ import ./pen { Point, Position, Sample }
 import ./readings
 import ./rectangle
 import ./shape { Circle, Kind, Line, Shape }
+import ./triangle
 
 // A shape that the caller may draw in place of the whole stroke.
 pub data Offer {
@@ -55,10 +56,11 @@ data Drawing {
 fn Drawing.best_fit(self, kinds: [Kind]) -> Offer? {
   if @fit_if_allowed(:line, kinds) is some(line) { return line }
 
-  // A tie goes to the earlier one.
-  @nearer(@fit_if_allowed(:circle, kinds), @fit_if_allowed(:rectangle, kinds))
+  polygon = @nearer(@fit_if_allowed(:rectangle, kinds), @fit_if_allowed(:triangle, kinds))
+  @nearer(@fit_if_allowed(:circle, kinds), polygon)
 }
 
+// A tie goes to the first.
 fn Drawing.nearer(self, take first: Offer?, take second: Offer?) -> Offer? {
   one = first?.shape else return second
   other = second?.shape else return first
@@ -80,12 +82,13 @@ fn Drawing.proposal(self, kind: Kind) -> Shape? {
     :line => :line(try @spread.line(@ink))
     :circle => :circle(try @spread.circle())
     :rectangle => :rectangle(try rectangle.fit(@readings))
+    :triangle => :triangle(try triangle.fit(@readings))
   }
 }
 
 // Every offer is made here. Returns none unless both the shape and its points fit.
 fn Drawing.offer_of(self, shape: Shape) -> Offer? {
-  if not (shape.least_extent() > @min_extent and shape.fits(@samples, @ink, @tolerance)) {
+  if not (shape.is_wider_than(@min_extent, @samples) and shape.fits(@samples, @ink, @tolerance)) {
     return none
   }
 

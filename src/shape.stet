@@ -5,6 +5,7 @@ import vectors { vec2 }
 import ./paths
 import ./pen { Point, Position, Sample }
 import ./rectangle { Rectangle }
+import ./triangle { Triangle }
 
 // A circle is drawn as enough straight pieces that they cut into it by no more than this part of
 // the tolerance.
@@ -18,14 +19,15 @@ const max_circle_pieces = 1 << 28
 pub data Line { start: Position, end: Position }
 pub data Circle { center: Position, radius: F64 }
 
-pub type Shape = line(Line) | circle(Circle) | rectangle(Rectangle)
-pub type Kind = line | circle | rectangle
+pub type Shape = line(Line) | circle(Circle) | rectangle(Rectangle) | triangle(Triangle)
+pub type Kind = line | circle | rectangle | triangle
 
 pub fn Shape.kind(self) -> Kind {
   match self {
     :line(_) => :line
     :circle(_) => :circle
     :rectangle(_) => :rectangle
+    :triangle(_) => :triangle
   }
 }
 
@@ -35,6 +37,7 @@ pub fn Shape.distance_to(self, position: Position) -> F64 {
     :line(line) => line.distance_to(position)
     :circle(circle) => ((position - circle.center).length() - circle.radius).abs()
     :rectangle(rectangle) => rectangle.distance_to(position)
+    :triangle(triangle) => triangle.distance_to(position)
   }
 }
 
@@ -44,14 +47,16 @@ pub fn Shape.extent(self) -> F64 {
     :line(line) => (line.end - line.start).length()
     :circle(circle) => 2.0 * circle.radius
     :rectangle(rectangle) => vec2(rectangle.width, rectangle.height).length()
+    :triangle(triangle) => triangle.longest_side().length()
   }
 }
 
-// The distance across a closed shape where it's narrowest, or a line's length.
-internal fn Shape.least_extent(self) -> F64 {
+// Whether the shape is too large to be a blot or a scratching out.
+internal fn Shape.is_wider_than(self, limit: F64, samples: [Sample]) -> Bool {
   match self {
-    :line(_) | :circle(_) => @extent()
-    :rectangle(rectangle) => min(rectangle.width, rectangle.height)
+    :line(_) | :circle(_) => @extent() > limit
+    :rectangle(rectangle) => rectangle.waist().is_over(limit, samples)
+    :triangle(triangle) => triangle.waist().is_over(limit, samples)
   }
 }
 
@@ -75,7 +80,7 @@ fn Shape.is_traced_by(self, ink: [Point], tolerance: F64) -> Bool {
   match self {
     :line(line) => line.is_traced_by(ink, tolerance)
     :circle(circle) => circle.is_traced_by(ink, tolerance * (1.0 - max_sag))
-    :rectangle(_) => paths.are_near(@outline(tolerance), positions(ink), tolerance)
+    :rectangle(_) | :triangle(_) => paths.are_near(@outline(tolerance), positions(ink), tolerance)
   }
 }
 
@@ -87,6 +92,7 @@ internal fn Shape.outline(self, tolerance: F64) -> List<Position> {
     :line(line) => [line.start, line.end]
     :circle(circle) => circle.outline(tolerance * max_sag)
     :rectangle(rectangle) => rectangle.outline()
+    :triangle(triangle) => triangle.outline()
   }
 }
 

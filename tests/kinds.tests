@@ -1,6 +1,6 @@
 // Which kinds of shape may be offered, and which one wins when several fit.
 import ink { Kind, Options, Sample }
-import ./hand { around, box, offer_for, through }
+import ./hand { around, box, offer_for, through, walk }
 
 fn kind_among(kinds: [Kind], samples: [Sample]) -> Kind? {
   offer_for(samples, Options { shape_kinds: kinds })?.shape.kind()
@@ -11,6 +11,7 @@ fn neat(kind: Kind) -> List<Sample> {
     :line => through([(0.0, 0.0), (200.0, 0.0)], 200.0)
     :circle => around(60.0, 1.0, 200)
     :rectangle => box(200.0, 100.0)
+    :triangle => walk([(0.0, 0.0), (200.0, 0.0), (60.0, 150.0), (0.0, 0.0)])
   }
 }
 
