@@ -8,6 +8,7 @@ pub module
 // A panic would cost the user their stroke.
 must not panic
 
+import ./src/ellipse
 import ./src/fitting
 import ./src/options
 import ./src/outline
@@ -32,6 +33,7 @@ pub type Shape = shape.Shape
 pub type Kind = shape.Kind
 pub type Line = shape.Line
 pub type Circle = shape.Circle
+pub type Ellipse = ellipse.Ellipse
 pub type Rectangle = rectangle.Rectangle
 pub type Triangle = triangle.Triangle
 

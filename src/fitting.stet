@@ -2,13 +2,19 @@
 // Which those are is for `Shape.fits` and `outline.fits` to say.
 
 import vectors { vec2 }
+import ./ellipse
 import ./options { Options }
 import ./outline
 import ./pen { Point, Position, Sample }
 import ./readings
 import ./rectangle
 import ./shape { Circle, Kind, Line, Shape }
+import ./tilt
 import ./triangle
+
+// An ellipse is nearly always nearer than a circle. So if both fit, its long radius has to be this
+// many times its short one.
+const min_elongation = 1.25
 
 // A shape that the caller may draw in place of the whole stroke.
 pub data Offer {
@@ -56,8 +62,15 @@ data Drawing {
 fn Drawing.best_fit(self, kinds: [Kind]) -> Offer? {
   if @fit_if_allowed(:line, kinds) is some(line) { return line }
 
+  circle = @fit_if_allowed(:circle, kinds)
+  var oval = @fit_if_allowed(:ellipse, kinds)
+  if circle is not none and is_nearly_round(oval?.shape) { oval = none }
   polygon = @nearer(@fit_if_allowed(:rectangle, kinds), @fit_if_allowed(:triangle, kinds))
-  @nearer(@fit_if_allowed(:circle, kinds), polygon)
+  @nearer(@nearer(circle, oval), polygon)
+}
+
+fn is_nearly_round(shape: Shape?) -> Bool {
+  shape is some(:ellipse(oval)) and oval.long_radius() < min_elongation * oval.short_radius()
 }
 
 // A tie goes to the first.
@@ -81,6 +94,7 @@ fn Drawing.proposal(self, kind: Kind) -> Shape? {
   match kind {
     :line => :line(try @spread.line(@ink))
     :circle => :circle(try @spread.circle())
+    :ellipse => :ellipse(try ellipse.fit(@readings, @spread.middle, @spread.axis()))
     :rectangle => :rectangle(try rectangle.fit(@readings))
     :triangle => :triangle(try triangle.fit(@readings))
   }
@@ -146,11 +160,13 @@ fn lengths_around(steps: [F64]) -> List<F64> {
   lengths
 }
 
-// The line along which the ink spreads most, cut off level with the ink's two ends.
+// The direction in which the ink spreads most.
+fn Spread.axis(self) -> Position { tilt.direction(tilt.half_angle(vec2(@xx - @yy, 2.0 * @xy))) }
+
+// The line along that axis, cut off level with the ink's two ends.
 fn Spread.line(self, ink: [Point]) -> Line? {
   [first, .., last] = ink else return none
-  angle = (2.0 * @xy).atan2(@xx - @yy) / 2.0
-  axis = vec2(angle.cos(), angle.sin())
+  axis = @axis()
   Line {
     start: @middle + axis * (first.position() - @middle).dot(axis),
     end: @middle + axis * (last.position() - @middle).dot(axis),

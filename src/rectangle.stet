@@ -47,7 +47,7 @@ fn box_around(readings: [Position], angle: F64) -> Rectangle {
 fn Rectangle.refined(self, readings: [Position]) -> Rectangle? {
   found = try sides.along(@outline(), readings)
   [top, right, bottom, left] = found else return none
-  top_angle = sides.angle_of(top.stretch + bottom.stretch - left.stretch - right.stretch)
+  top_angle = tilt.half_angle(top.stretch + bottom.stretch - left.stretch - right.stretch)
   along = tilt.direction(top_angle)
   across = along.perpendicular()
   center = @center

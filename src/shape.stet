@@ -2,13 +2,14 @@
 
 import math { pi, tau }
 import vectors { vec2 }
+import ./ellipse { Ellipse }
 import ./paths
 import ./pen { Point, Position, Sample }
 import ./rectangle { Rectangle }
 import ./triangle { Triangle }
 
-// A circle is drawn as enough straight pieces that they cut into it by no more than this part of
-// the tolerance.
+// A circle or an ellipse is drawn as enough straight pieces that they cut into it by no more than
+// this part of the tolerance.
 const max_sag = 0.01
 
 // The least keeps a circle round under a loose tolerance. With the most, the pieces are as near the
@@ -19,13 +20,20 @@ const max_circle_pieces = 1 << 28
 pub data Line { start: Position, end: Position }
 pub data Circle { center: Position, radius: F64 }
 
-pub type Shape = line(Line) | circle(Circle) | rectangle(Rectangle) | triangle(Triangle)
-pub type Kind = line | circle | rectangle | triangle
+pub type Shape =
+  | line(Line)
+  | circle(Circle)
+  | ellipse(Ellipse)
+  | rectangle(Rectangle)
+  | triangle(Triangle)
+
+pub type Kind = line | circle | ellipse | rectangle | triangle
 
 pub fn Shape.kind(self) -> Kind {
   match self {
     :line(_) => :line
     :circle(_) => :circle
+    :ellipse(_) => :ellipse
     :rectangle(_) => :rectangle
     :triangle(_) => :triangle
   }
@@ -36,6 +44,7 @@ pub fn Shape.distance_to(self, position: Position) -> F64 {
   match self {
     :line(line) => line.distance_to(position)
     :circle(circle) => ((position - circle.center).length() - circle.radius).abs()
+    :ellipse(ellipse) => ellipse.distance_to(position)
     :rectangle(rectangle) => rectangle.distance_to(position)
     :triangle(triangle) => triangle.distance_to(position)
   }
@@ -46,6 +55,7 @@ pub fn Shape.extent(self) -> F64 {
   match self {
     :line(line) => (line.end - line.start).length()
     :circle(circle) => 2.0 * circle.radius
+    :ellipse(ellipse) => 2.0 * ellipse.long_radius()
     :rectangle(rectangle) => vec2(rectangle.width, rectangle.height).length()
     :triangle(triangle) => triangle.longest_side().length()
   }
@@ -55,6 +65,7 @@ pub fn Shape.extent(self) -> F64 {
 internal fn Shape.is_wider_than(self, limit: F64, samples: [Sample]) -> Bool {
   match self {
     :line(_) | :circle(_) => @extent() > limit
+    :ellipse(ellipse) => ellipse.waist().is_over(limit, samples)
     :rectangle(rectangle) => rectangle.waist().is_over(limit, samples)
     :triangle(triangle) => triangle.waist().is_over(limit, samples)
   }
@@ -80,8 +91,24 @@ fn Shape.is_traced_by(self, ink: [Point], tolerance: F64) -> Bool {
   match self {
     :line(line) => line.is_traced_by(ink, tolerance)
     :circle(circle) => circle.is_traced_by(ink, tolerance * (1.0 - max_sag))
+    :ellipse(ellipse) => is_ellipse_traced(ellipse, positions(ink), tolerance)
     :rectangle(_) | :triangle(_) => paths.are_near(@outline(tolerance), positions(ink), tolerance)
   }
+}
+
+// The ink is compared with the outline, leaving room for its sag so that the ellipse is near too.
+fn is_ellipse_traced(ellipse: Ellipse, path: [Position], tolerance: F64) -> Bool {
+  // A huge ellipse's outline could fill the memory, so rougher ones are tried first. Ink that
+  // follows one has enough points of its own to be worth the next.
+  for part in [1e-4, 1e-6, 1e-8, 1e-10, 1e-12, 1e-14] {
+    sag = part * ellipse.long_radius()
+    if sag <= tolerance { break }
+    rough = ellipse.outline(min_circle_pieces, sag)
+    if not paths.are_near(rough, path, tolerance + sag) { return false }
+  }
+
+  fine = ellipse.outline(min_circle_pieces, tolerance * max_sag)
+  paths.are_near(fine, path, tolerance * (1.0 - max_sag))
 }
 
 fn positions(ink: [Point]) -> List<Position> { ink.map(point => point.position()) }
@@ -91,6 +118,7 @@ internal fn Shape.outline(self, tolerance: F64) -> List<Position> {
   match self {
     :line(line) => [line.start, line.end]
     :circle(circle) => circle.outline(tolerance * max_sag)
+    :ellipse(ellipse) => ellipse.outline(min_circle_pieces, tolerance * max_sag)
     :rectangle(rectangle) => rectangle.outline()
     :triangle(triangle) => triangle.outline()
   }

@@ -21,7 +21,8 @@ pub data Side {
   count: F64 = 0.0,
   middle: Position = Position.zero(),
   // The sum of their offsets from the middle, each squared as a complex number. That doubles its
-  // angle, so opposite offsets add up, and those at right angles cancel.
+  // angle, so opposite offsets add up, and those at right angles cancel. The line that fits best
+  // has half of this angle.
   stretch: Position = Position.zero(),
 }
 
@@ -32,9 +33,6 @@ fn Side.add(edit self, reading: Position) {
   @count += 1.0
   @middle += offset / @count
 }
-
-// The angle of the line that fits best, by least squares.
-pub fn angle_of(stretch: Position) -> F64 { stretch.y.atan2(stretch.x) / 2.0 }
 
 // Gives each reading to the nearest side of the outline. Returns none if a side gets no reading.
 pub fn along(outline: [Position], readings: [Position]) -> List<Side>? {

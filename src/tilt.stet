@@ -9,6 +9,8 @@ const rounding = 1e-12
 
 pub fn direction(angle: F64) -> Position { vec2(angle.cos(), angle.sin()) }
 
+pub fn half_angle(offset: Position) -> F64 { offset.y.atan2(offset.x) / 2.0 }
+
 // Takes a size along and across an angle of -90° to 90°. Returns the size and angle that say the
 // same, with the angle over -45° and up to 45°.
 pub fn reduced(size: Vec2<F64>, angle: F64) -> (Vec2<F64>, F64) {

@@ -53,8 +53,8 @@ pub fn fit(readings: [Position]) -> Triangle? {
 
 // Returns none if the sides are parallel.
 fn crossing(one: Side, other: Side) -> Position? {
-  way = tilt.direction(sides.angle_of(one.stretch))
-  other_way = tilt.direction(sides.angle_of(other.stretch))
+  way = tilt.direction(tilt.half_angle(one.stretch))
+  other_way = tilt.direction(tilt.half_angle(other.stretch))
   distance = (other.middle - one.middle).cross(other_way) / way.cross(other_way)
   if distance.is_finite() { one.middle + way * distance } else { none }
 }

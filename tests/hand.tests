@@ -43,6 +43,14 @@ pub fn box(width: F64, height: F64) -> List<Sample> {
 
 pub fn walk(places: [(F64, F64)]) -> List<Sample> { through(places, 200.0, 10ms) }
 
+// Goes around the origin with a sample at each degree, 10 ms apart.
+pub fn oval(x_radius: F64, y_radius: F64, from: Int = 0, to: Int = 360) -> List<Sample> {
+  List.filled_by((to - from).abs() + 1, step => {
+    angle = F64(from + step * (to - from).sign()).to_radians()
+    sample_at(vec2(x_radius * angle.cos(), y_radius * angle.sin()), 10ms * step)
+  })
+}
+
 pub fn turned(samples: [Sample], degrees: F64, pivot: Spot = vec2(0.0, 0.0)) -> List<Sample> {
   turn = vec2(degrees.to_radians().cos(), degrees.to_radians().sin())
   samples.map(sample => sample_at(pivot + (sample.position() - pivot).rotate(turn), sample.time))

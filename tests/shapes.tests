@@ -88,10 +88,11 @@ test "a held loop becomes a closed circle, wherever it is" {
   })
 }
 
-test "the tolerance decides whether an oval is offered" {
+test "the tolerance decides whether an oval is offered as a circle" {
   samples = around(60.0, 1.0, 200).map(sample => Sample { ..sample, x: sample.x * 1.2 })
-  expect offer_for(samples, Options { shape_tolerance: 7.0 }) is not none
-  expect offer_for(samples, Options { shape_tolerance: 5.5 }) is none
+  expect offer_for(samples, Options { shape_tolerance: 7.0 })?.shape is some(:circle(_))
+  expect offer_for(samples, Options { shape_tolerance: 5.5 })?.shape is some(:ellipse(_))
+  expect offer_for(samples, Options { shape_tolerance: 5.5, shape_kinds: [:line, :circle] }) is none
 }
 
 test "an arc isn't a circle, however round it is" {
