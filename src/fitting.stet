@@ -45,7 +45,9 @@ pub fn offer(samples: [Sample], ink: [Point], options: Options) -> Offer? {
     width: spread.width.clamp(options.min_width, options.max_width),
   }
 
-  drawing.best_fit(options.shape_kinds)
+  winner = try drawing.best_fit(options.shape_kinds)
+  level = winner.shape.leveled() else return winner
+  drawing.offer_of(level) else winner
 }
 
 // A stroke, and what a shape needs in order to stand for it.

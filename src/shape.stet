@@ -6,6 +6,7 @@ import ./ellipse { Ellipse }
 import ./paths
 import ./pen { Point, Position, Sample }
 import ./rectangle { Rectangle }
+import ./tilt
 import ./triangle { Triangle }
 
 // A circle or an ellipse is drawn as enough straight pieces that they cut into it by no more than
@@ -68,6 +69,16 @@ internal fn Shape.is_wider_than(self, limit: F64, samples: [Sample]) -> Bool {
     :ellipse(ellipse) => ellipse.waist().is_over(limit, samples)
     :rectangle(rectangle) => rectangle.waist().is_over(limit, samples)
     :triangle(triangle) => triangle.waist().is_over(limit, samples)
+  }
+}
+
+// The shape without its tilt, if it's a rectangle or an ellipse that's nearly level.
+internal fn Shape.leveled(self) -> Shape? {
+  match self {
+    :ellipse(oval) if tilt.is_nearly_level(oval.angle) => :ellipse(Ellipse { ..oval, angle: 0.0 })
+    :rectangle(box) if tilt.is_nearly_level(box.angle) =>
+      :rectangle(Rectangle { ..box, angle: 0.0 })
+    else => none
   }
 }
 

@@ -4,6 +4,8 @@ import math { pi }
 import vectors { Vec2, vec2 }
 import ./pen { Position }
 
+const max_leveled = 5.0.to_radians()
+
 // A figure that's drawn exactly at a limit can be measured this far past it.
 const rounding = 1e-12
 
@@ -20,3 +22,5 @@ pub fn reduced(size: Vec2<F64>, angle: F64) -> (Vec2<F64>, F64) {
   if angle > -limit + rounding { return (size, min(angle, limit)) }
   (swapped, min(angle + pi / 2.0, limit))
 }
+
+pub fn is_nearly_level(angle: F64) -> Bool { angle.abs() <= max_leveled + rounding }

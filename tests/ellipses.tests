@@ -29,9 +29,16 @@ test "an ellipse's angle is over -45° and up to 45°, and its first radius lies
   expect expect_ellipse(turned(oval(100.0, 50.0), turn), first, second).is_near(angle, 0.1)
 }
 
-test "an oval is an ellipse, whether it's small, nearly round or thin" {
+test "an oval is a level ellipse, whether it's small, nearly round or thin" {
   (first, second) = each((30.0, 20.0), (230.0, 200.0), (300.0, 12.0))
-  expect expect_ellipse(oval(first, second), first, second).is_near(0.0, 0.1)
+  expect expect_ellipse(oval(first, second), first, second) == 0.0
+}
+
+test "an ellipse within 5° of level is leveled, if it then still fits" {
+  (radius, turn, is_leveled) = each((100.0, 4.9, true), (100.0, 5.1, false), (400.0, 3.0, false))
+  degrees = each(turn, -turn)
+  angle = expect_ellipse(turned(oval(radius, radius / 2.0), degrees), radius, radius / 2.0)
+  expect if is_leveled { angle == 0.0 } else { angle.is_near(degrees, 0.01) }
 }
 
 test "an oval may start anywhere, go either way, overlap or have a gap" {

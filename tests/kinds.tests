@@ -1,6 +1,6 @@
 // Which kinds of shape may be offered, and which one wins when several fit.
 import ink { Kind, Options, Sample }
-import ./hand { around, box, offer_for, oval, through, walk }
+import ./hand { around, box, offer_for, oval, through, turned, walk }
 
 fn kind_among(kinds: [Kind], samples: [Sample]) -> Kind? {
   offer_for(samples, Options { shape_kinds: kinds })?.shape.kind()
@@ -54,4 +54,12 @@ test "an ellipse beats a circle once it's 1.25 times as long as it's wide" {
   (long, kind) = each((49.7, Kind.circle), (50.3, Kind.ellipse))
   samples = each(oval(long, 40.0), oval(40.0, long))
   expect kind_among([:circle], samples) == :circle and kind_among(Kind.all, samples) == kind
+}
+
+test "lines and triangles are never leveled" {
+  samples = turned(neat(each(Kind.line, Kind.triangle)), 2.0)
+  offer = offer_for(samples) else panic("no offer")
+  for point in offer.points {
+    expect samples.any(sample => (sample.position() - point.position()).length() < 0.01)
+  }
 }

@@ -20,7 +20,7 @@ fn box_from_mid_side_to(x: F64) -> List<Sample> {
   walk([(100.0, 0.0), (200.0, 0.0), (200.0, 100.0), (0.0, 100.0), (0.0, 0.0), (x, 0.0)])
 }
 
-test "a box is a rectangle, drawn either way, with an overlap or with a gap" {
+test "a box is a level rectangle, drawn either way, with an overlap or with a gap" {
   samples = each(
     box(200.0, 100.0),
     walk([(0.0, 0.0), (0.0, 100.0), (200.0, 100.0), (200.0, 0.0), (0.0, 0.0)]),
@@ -28,7 +28,22 @@ test "a box is a rectangle, drawn either way, with an overlap or with a gap" {
     box_from_mid_side_to(90.0),
   )
 
-  expect expect_rectangle(samples, vec2(100.0, 50.0), 200.0, 100.0).is_near(0.0, 0.1)
+  expect expect_rectangle(samples, vec2(100.0, 50.0), 200.0, 100.0) == 0.0
+}
+
+test "a small square is a level rectangle" {
+  expect expect_rectangle(box(50.0, 50.0), vec2(25.0, 25.0), 50.0, 50.0) == 0.0
+}
+
+test "a rectangle within 5° of level is leveled, if it then still fits" {
+  (width, turn, is_leveled) =
+    each((200.0, 3.0, true), (600.0, 3.0, false), (100.0, 5.0, true), (100.0, 5.1, false))
+
+  degrees = each(turn, -turn)
+  center = vec2(width / 2.0, width / 4.0)
+  samples = turned(box(width, width / 2.0), degrees, center)
+  angle = expect_rectangle(samples, center, width, width / 2.0)
+  expect if is_leveled { angle == 0.0 } else { angle.is_near(degrees, 0.01) }
 }
 
 test "a rectangle's gap may be twice the tolerance" {
