@@ -42,7 +42,7 @@
 - A rectangle, an ellipse or a triangle may start anywhere, go either way, overlap itself or have a gap. All of the ink has to be within the tolerance of its outline, and all of its outline as near the ink.
 - Among the allowed kinds that fit, a line wins. If a circle is among them, an ellipse drops out unless its long radius is at least 1.25 times its short one. Of the rest, the nearest wins, by the ink's mean distance from it. A tie goes to the circle, then the ellipse, then the rectangle.
 - That mean is along the ink's length, leaving out the trembling of a pen at rest.
-- A winning rectangle or ellipse within 5° of level is offered with an angle of exactly 0, and the same center and size, if that fits too. Lines and triangles are never leveled.
+- A winning rectangle or ellipse within 5° of level is offered with an angle of exactly 0, and the same center and size, if that fits. It then counts as fitting even if the tilted one just misses. Lines and triangles are never leveled.
 - An angle is in radians, from the x axis toward the y axis, over −45° and up to 45°. The width, or the first radius, lies along it.
 - A closed shape's last point is exactly its first. A rectangle has five points, and a triangle four.
 - A circle's or an ellipse's points are 360 straight pieces, or more if those would cut into it by over 1% of the tolerance. One that only fits by that last 1% may not be offered.

@@ -45,9 +45,7 @@ pub fn offer(samples: [Sample], ink: [Point], options: Options) -> Offer? {
     width: spread.width.clamp(options.min_width, options.max_width),
   }
 
-  winner = try drawing.best_fit(options.shape_kinds)
-  level = winner.shape.leveled() else return winner
-  drawing.offer_of(level) else winner
+  drawing.best_fit(options.shape_kinds)
 }
 
 // A stroke, and what a shape needs in order to stand for it.
@@ -64,22 +62,33 @@ data Drawing {
 fn Drawing.best_fit(self, kinds: [Kind]) -> Offer? {
   if @fit_if_allowed(:line, kinds) is some(line) { return line }
 
+  // Checking a shape costs far more than ranking it, so those after the winner aren't checked.
   circle = @fit_if_allowed(:circle, kinds)
-  var oval = @fit_if_allowed(:ellipse, kinds)
-  if circle is not none and is_nearly_round(oval?.shape) { oval = none }
-  polygon = @nearer(@fit_if_allowed(:rectangle, kinds), @fit_if_allowed(:triangle, kinds))
-  @nearer(@nearer(circle, oval), polygon)
+  for rival in @rivals(kinds) {
+    if circle is not none and is_nearly_round(rival.shape) { continue }
+    found = if rival.shape is :circle(_) { circle } else { @fit(rival.shape) }
+    if found is not none { return found }
+  }
+
+  none
 }
 
-fn is_nearly_round(shape: Shape?) -> Bool {
-  shape is some(:ellipse(oval)) and oval.long_radius() < min_elongation * oval.short_radius()
+fn is_nearly_round(shape: Shape) -> Bool {
+  shape is :ellipse(oval) and oval.long_radius() < min_elongation * oval.short_radius()
 }
 
-// A tie goes to the first.
-fn Drawing.nearer(self, take first: Offer?, take second: Offer?) -> Offer? {
-  one = first?.shape else return second
-  other = second?.shape else return first
-  if @mean_distance(other) < @mean_distance(one) { second } else { first }
+data Rival { shape: Shape, mean_distance: F64 }
+
+// The proposals for the closed kinds that are allowed, nearest first. A tie keeps the order here.
+fn Drawing.rivals(self, kinds: [Kind]) -> List<Rival> {
+  var rivals = List<Rival>()
+  for kind in [Kind.circle, :ellipse, :rectangle, :triangle] {
+    if kinds.has(kind) and @proposal(kind) is some(shape) {
+      rivals.push(Rival { shape, mean_distance: @mean_distance(shape) })
+    }
+  }
+
+  rivals.sorted_by(rival => rival.mean_distance)
 }
 
 fn Drawing.mean_distance(self, shape: Shape) -> F64 {
@@ -89,7 +98,7 @@ fn Drawing.mean_distance(self, shape: Shape) -> F64 {
 }
 
 fn Drawing.fit_if_allowed(self, kind: Kind, kinds: [Kind]) -> Offer? {
-  if kinds.has(kind) { @offer_of(try @proposal(kind)) } else { none }
+  if kinds.has(kind) { @fit(try @proposal(kind)) } else { none }
 }
 
 fn Drawing.proposal(self, kind: Kind) -> Shape? {
@@ -100,6 +109,12 @@ fn Drawing.proposal(self, kind: Kind) -> Shape? {
     :rectangle => :rectangle(try rectangle.fit(@readings))
     :triangle => :triangle(try triangle.fit(@readings))
   }
+}
+
+// Offers the shape level if it can be, and otherwise as it is.
+fn Drawing.fit(self, shape: Shape) -> Offer? {
+  if shape.leveled() is some(level) and @offer_of(level) is some(offered) { return offered }
+  @offer_of(shape)
 }
 
 // Every offer is made here. Returns none unless both the shape and its points fit.
