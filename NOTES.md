@@ -36,12 +36,13 @@
 - Pauses go by the samples' own times. So a sample that's delivered late can show that a silence I previewed was no pause, and take its offer back.
 - During a pause, a shape is offered whenever it fits. The pause's own samples have to be within the tolerance too.
 - A shape has to fit both the samples and the ink, and the ink has to cover all of it. The package only offers it, and only the caller accepts it.
-- A shape has to be more than twice as wide as both the tolerance and `still_radius`, so a dot or a blot that's no bigger is never one. A rectangle, an ellipse or a triangle has to be that wide where it's narrowest: its short side, short diameter or least height. The samples have to span as much in that direction, so a shape can't qualify by being larger than what was drawn.
-- A small scribble that's within the tolerance of a circle may be offered as one.
+- A shape has to be more than twice as wide as both the tolerance and `still_radius`, so a dot or a blot that's no bigger is never one. A rectangle, an ellipse or a triangle has to be that wide where it's narrowest: its short side, short diameter or least height. The samples have to span as much where they're narrowest, so a shape can't qualify by being larger than what was drawn.
+- A small scribble that's within the tolerance of a closed shape may be offered as one.
 - A line that doubles back by more than the tolerance isn't offered. A circle may overlap itself or double back. The middle of a gap in it has to be within the tolerance of both ends, so the gap can be nearly twice the tolerance.
 - A rectangle, an ellipse or a triangle may start anywhere, go either way, overlap itself or have a gap. All of the ink has to be within the tolerance of its outline, and all of its outline as near the ink.
+- Only one shape of each kind is tried, and its level form. It's fitted by least squares, and a triangle's corners and an ellipse's ends are then moved in or out to within three quarters of the tolerance of the ink's furthest reach. A corner's move shifts its sides by at most half the tolerance.
 - Among the allowed kinds that fit, a line wins. If a circle is among them, an ellipse drops out unless its long radius is at least 1.25 times its short one. Of the rest, the nearest wins, by the ink's mean distance from it. A tie goes to the circle, then the ellipse, then the rectangle.
-- That mean is along the ink's length, leaving out the trembling of a pen at rest.
+- That mean is along the ink's length, leaving out the trembling of a pen at rest, which is any doubling back within `still_radius`. It's read at 512 places, and before any leveling.
 - A winning rectangle or ellipse within 5° of level is offered with an angle of exactly 0, and the same center and size, if that fits. It then counts as fitting even if the tilted one just misses. Lines and triangles are never leveled.
 - An angle is in radians, from the x axis toward the y axis, over −45° and up to 45°. The width, or the first radius, lies along it.
 - A closed shape's last point is exactly its first. A rectangle has five points, and a triangle four.

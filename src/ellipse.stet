@@ -1,9 +1,9 @@
 import math { tau }
 import vectors { Vec2, vec2 }
-import ./pen { Position }
+import ./pen { Point, Position }
 import ./regression { Regression }
 import ./tilt
-import ./waist { Waist }
+import ./tips
 
 // The search for the nearest place usually takes three or four steps.
 const max_search_steps = 64
@@ -19,10 +19,6 @@ pub data Ellipse { center: Position, first_radius: F64, second_radius: F64, angl
 internal fn Ellipse.long_radius(self) -> F64 { max(@first_radius.abs(), @second_radius.abs()) }
 
 internal fn Ellipse.short_radius(self) -> F64 { min(@first_radius.abs(), @second_radius.abs()) }
-
-internal fn Ellipse.waist(self) -> Waist {
-  Waist.of_box(2.0 * @first_radius, 2.0 * @second_radius, @angle)
-}
 
 internal fn Ellipse.distance_to(self, position: Position) -> F64 {
   var offset = (position - @center).rotate(tilt.direction(-@angle)).abs()
@@ -113,4 +109,14 @@ pub fn fit(readings: [Position], middle: Position, axis: Position) -> Ellipse? {
   (radii, angle) = tilt.reduced(lengths, tilt.half_angle(vec2(c - a, -b).rotate(axis).rotate(axis)))
   center = middle + offset.rotate(axis)
   Ellipse { center, first_radius: radii.x, second_radius: radii.y, angle }
+}
+
+internal fn Ellipse.with_tips_near(self, ink: [Point], tolerance: F64) -> Ellipse {
+  long_axis = if @first_radius < @second_radius { vec2(0.0, 1.0) } else { vec2(1.0, 0.0) }
+  way = long_axis.rotate(tilt.direction(@angle))
+  ahead = tips.correction(@center + way * @long_radius(), way, ink, tolerance)
+  behind = tips.correction(@center - way * @long_radius(), -way, ink, tolerance)
+  center = @center + way * ((ahead - behind) / 2.0)
+  radii = vec2(@first_radius, @second_radius) + long_axis * ((ahead + behind) / 2.0)
+  Ellipse { center, first_radius: radii.x, second_radius: radii.y, angle: @angle }
 }

@@ -2,6 +2,7 @@
 // Which those are is for `Shape.fits` and `outline.fits` to say.
 
 import vectors { vec2 }
+import ./breadth
 import ./ellipse
 import ./options { Options }
 import ./outline
@@ -33,14 +34,17 @@ pub fn offer(samples: [Sample], ink: [Point], options: Options) -> Offer? {
   tolerance = try options.shape_tolerance
   steps = readings.step_lengths(ink, options.still_radius)
   spread = try Spread.of(ink, steps)
+
+  // Any blot would fit a shape that's no bigger than the tolerance around it.
+  min_extent = 2.0 * max(tolerance, options.still_radius)
   drawing = Drawing {
     samples,
     ink,
     spread,
     readings: readings.along(ink, steps),
     tolerance,
-    // Any blot would fit a shape that's no bigger than the tolerance around it.
-    min_extent: 2.0 * max(tolerance, options.still_radius),
+    min_extent,
+    is_broad: breadth.is_over(min_extent, samples, spread.axis().perpendicular()),
     // Rounding could take the mean just out of range.
     width: spread.width.clamp(options.min_width, options.max_width),
   }
@@ -56,6 +60,8 @@ data Drawing {
   readings: List<Position>,
   tolerance: F64,
   min_extent: F64,
+  // Whether the samples span that much in every direction.
+  is_broad: Bool,
   width: F64,
 }
 
@@ -105,9 +111,13 @@ fn Drawing.proposal(self, kind: Kind) -> Shape? {
   match kind {
     :line => :line(try @spread.line(@ink))
     :circle => :circle(try @spread.circle())
-    :ellipse => :ellipse(try ellipse.fit(@readings, @spread.middle, @spread.axis()))
+    _ if not @is_broad => none
+    :ellipse => {
+      fitted = try ellipse.fit(@readings, @spread.middle, @spread.axis())
+      :ellipse(fitted.with_tips_near(@ink, @tolerance))
+    }
     :rectangle => :rectangle(try rectangle.fit(@readings))
-    :triangle => :triangle(try triangle.fit(@readings))
+    :triangle => :triangle((try triangle.fit(@readings)).with_tips_near(@ink, @tolerance))
   }
 }
 
@@ -119,7 +129,7 @@ fn Drawing.fit(self, shape: Shape) -> Offer? {
 
 // Every offer is made here. Returns none unless both the shape and its points fit.
 fn Drawing.offer_of(self, shape: Shape) -> Offer? {
-  if not (shape.is_wider_than(@min_extent, @samples) and shape.fits(@samples, @ink, @tolerance)) {
+  if not (shape.least_extent() > @min_extent and shape.fits(@samples, @ink, @tolerance)) {
     return none
   }
 

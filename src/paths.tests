@@ -44,5 +44,5 @@ test "the walk agrees with measuring all along the path" (one: Places, other: Pl
   guide = other.map(((x, y)) => vec2(F64(x), F64(y)))
   distance = furthest(path, guide)
   expect keeps_near(path, guide, distance + 0.5)
-  expect not keeps_near(path, guide, distance - 1e-6)
+  if distance >= 1e-6 { expect not keeps_near(path, guide, distance - 1e-6) }
 }

@@ -2,7 +2,6 @@ import vectors { vec2 }
 import ./pen { Position }
 import ./sides
 import ./tilt
-import ./waist { Waist }
 
 // The width lies along the angle. That's in radians, from the x axis toward the y axis, and in an
 // offer it's over -45° and up to 45°.
@@ -12,8 +11,6 @@ internal fn Rectangle.distance_to(self, position: Position) -> F64 {
   beyond = (position - @center).rotate(tilt.direction(-@angle)).abs() - vec2(@width, @height) / 2.0
   if beyond.x > 0.0 and beyond.y > 0.0 { beyond.length() } else { max(beyond.x, beyond.y).abs() }
 }
-
-internal fn Rectangle.waist(self) -> Waist { Waist.of_box(@width, @height, @angle) }
 
 internal fn Rectangle.outline(self) -> List<Position> {
   axis = tilt.direction(@angle)

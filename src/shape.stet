@@ -58,17 +58,17 @@ pub fn Shape.extent(self) -> F64 {
     :circle(circle) => 2.0 * circle.radius
     :ellipse(ellipse) => 2.0 * ellipse.long_radius()
     :rectangle(rectangle) => vec2(rectangle.width, rectangle.height).length()
-    :triangle(triangle) => triangle.longest_side().length()
+    :triangle(triangle) => triangle.longest_side()
   }
 }
 
-// Whether the shape is too large to be a blot or a scratching out.
-internal fn Shape.is_wider_than(self, limit: F64, samples: [Sample]) -> Bool {
+// The distance across a closed shape where it's narrowest, or a line's length.
+internal fn Shape.least_extent(self) -> F64 {
   match self {
-    :line(_) | :circle(_) => @extent() > limit
-    :ellipse(ellipse) => ellipse.waist().is_over(limit, samples)
-    :rectangle(rectangle) => rectangle.waist().is_over(limit, samples)
-    :triangle(triangle) => triangle.waist().is_over(limit, samples)
+    :line(_) | :circle(_) => @extent()
+    :ellipse(ellipse) => 2.0 * min(ellipse.first_radius, ellipse.second_radius)
+    :rectangle(rectangle) => min(rectangle.width, rectangle.height)
+    :triangle(triangle) => triangle.least_height()
   }
 }
 

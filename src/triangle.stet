@@ -1,8 +1,12 @@
-import ./pen { Position }
+import ./pen { Point, Position, no_longer_than }
 import ./shape { Line }
 import ./sides { Side }
 import ./tilt
-import ./waist { Waist }
+import ./tips
+
+// Moving a corner may shift its sides by this part of the tolerance. With more, a corner that was
+// cut off could pass for one that's drawn.
+const max_side_shift = 0.5
 
 pub data Triangle { corners: [Position; 3] }
 
@@ -15,23 +19,14 @@ internal fn Triangle.distance_to(self, position: Position) -> F64 {
   nearest
 }
 
-// The offset from one end of it to the other.
-internal fn Triangle.longest_side(self) -> Position {
+internal fn Triangle.longest_side(self) -> F64 {
   [a, b, c] = @corners
-  longer(b - a, longer(c - b, a - c))
+  max((b - a).length(), max((c - b).length(), (a - c).length()))
 }
 
-fn longer(one: Position, other: Position) -> Position {
-  if one.length() < other.length() { other } else { one }
-}
-
-internal fn Triangle.waist(self) -> Waist {
+internal fn Triangle.least_height(self) -> F64 {
   [a, b, c] = @corners
-  base = @longest_side()
-  Waist {
-    direction: base.perpendicular() / base.length(),
-    length: (b - a).cross(c - a).abs() / base.length(),
-  }
+  (b - a).cross(c - a).abs() / @longest_side()
 }
 
 internal fn Triangle.outline(self) -> List<Position> {
@@ -57,4 +52,18 @@ fn crossing(one: Side, other: Side) -> Position? {
   other_way = tilt.direction(tilt.half_angle(other.stretch))
   distance = (other.middle - one.middle).cross(other_way) / way.cross(other_way)
   if distance.is_finite() { one.middle + way * distance } else { none }
+}
+
+internal fn Triangle.with_tips_near(self, ink: [Point], tolerance: F64) -> Triangle {
+  var corners = @corners
+  for at, corner in @corners {
+    from_next = (corner - @corners[(at + 1) % 3]).normalize_or_zero()
+    from_previous = (corner - @corners[(at + 2) % 3]).normalize_or_zero()
+    outward = (from_next + from_previous).normalize_or_zero()
+    wanted = outward * tips.correction(corner, outward, ink, tolerance)
+    limit = max_side_shift * tolerance / outward.cross(from_next).abs()
+    corners[at] += no_longer_than(wanted, limit)
+  }
+
+  Triangle { corners }
 }

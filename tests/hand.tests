@@ -66,6 +66,12 @@ pub fn shaken(samples: [Sample], amount: F64, seed: Int = 1) -> List<Sample> {
   })
 }
 
+// Keeps the pen at the last sample for five more seconds.
+pub fn held(samples: [Sample]) -> List<Sample> {
+  last = samples[samples.size - 1]
+  samples + List.filled_by(500, at => Sample { ..last, time: last.time + 10ms * (at + 1) })
+}
+
 // Sways the pen by up to `height` along each axis, at 8.3 Hz in x and 9.4 Hz in y.
 pub fn with_tremor(samples: [Sample], height: F64) -> List<Sample> {
   samples.map(sample => Sample {

@@ -115,7 +115,9 @@ test "a scribble that goes around a clear middle can be a small circle" {
     (10.0, 0.0),
   ]
   samples = through(places, 400.0)
-  expect offer_for(samples, Options { shape_tolerance: 6.0 })?.shape is some(:circle(_))
+  options = Options { shape_tolerance: 6.0, shape_kinds: [:line, :circle] }
+  expect offer_for(samples, options)?.shape is some(:circle(_))
+  expect_close_if_offered(samples, 6.0, options.shape_kinds)
   expect_close_if_offered(samples, 6.0)
 }
 
@@ -203,6 +205,13 @@ test "a shape that only just fits is still within the tolerance" {
     shaken(around(60.0, 1.0, 40), 2.0, seed),
     shaken(around(60.0, -0.97, 40), 0.5, seed),
     shaken(through([(0.0, 0.0), (120.0, 160.0)], 600.0), 2.0, seed),
+    shaken(around(40.0, 0.97, 40).map(sample => Sample { ..sample, x: 2.0 * sample.x }), 1.0, seed),
+    shaken(
+      through([(6.0, 0.0), (90.0, 0.0), (90.0, 50.0), (0.0, 50.0), (0.0, 4.0)], 900.0),
+      1.0,
+      seed,
+    ),
+    shaken(through([(6.0, 0.0), (90.0, 0.0), (30.0, 70.0), (0.0, 0.0)], 900.0), 2.0, seed),
   )
 
   expect_close_if_offered(samples, tightest_tolerance(samples))

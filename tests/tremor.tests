@@ -1,8 +1,10 @@
 // A hand's tremor is a rhythm, which is harder to tell from drawing than noise is. The tests whose
 // titles begin with "limit" mark what README.md lists under Limits, so change the two together.
-import ink { Offer, Options, Point, Sample }
+import ink { Offer, Options, Point, Sample, Stroke }
 import vectors { vec2 }
-import ./hand { around, ink_of, largest, sample_at, shaken, stroke_of, through, turns, with_tremor }
+import ./hand {
+  around, box, held, ink_of, largest, sample_at, shaken, stroke_of, through, turns, with_tremor,
+}
 
 // The middle of the ink for a line along the x axis.
 fn trembling_line(height: F64, speed: F64, options: Options = Options {}) -> List<Point> {
@@ -143,6 +145,21 @@ test "a bowed line's offer lasts through a long, trembling hold" {
     _ = stroke.add(second)
     expect stroke.preview(second[0].time).offer is not none
   }
+}
+
+test "a trembling box is offered level in every frame of its hold, however it's batched" {
+  samples = with_tremor(held(box(200.0, 100.0)), 1.5)
+  var stroke = Stroke.new(), offer: Offer? = none
+  for sample in samples {
+    _ = stroke.add([sample])
+    is_due = offer is not none or sample.time >= 3600ms
+    offer = stroke.preview(sample.time).offer
+    if is_due {
+      expect offer?.shape is some(:rectangle(rectangle)) and rectangle.angle == 0.0
+    }
+  }
+
+  expect offer == stroke_of(samples).preview(8s).offer
 }
 
 // Stops the pen at one of the samples, where it presses hard and trembles for some reports.

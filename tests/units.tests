@@ -1,6 +1,8 @@
 // No length is built into the package, so what the other tests show in pixels holds in any units.
 import ink { Options, Point, Sample }
-import ./hand { Move, around, scaled, scribble, shaken, stroke_of, through }
+import ./hand {
+  Move, around, box, oval, scaled, scribble, shaken, stroke_of, through, turned, walk,
+}
 
 fn defaults_times(factor: F64) -> Options {
   defaults = Options {}
@@ -40,11 +42,14 @@ test "any scribble is the same in other units" (moves: List<Move>) {
   expect_same_when_scaled(scribble(moves), 1.0 / 1024.0)
 }
 
-test "tips, corners, lines and circles are the same in other units" {
+test "tips, corners and shapes are the same in other units" {
   samples = each(
     through([(0.0, 0.0), (300.0, 100.0)], 3000.0),
     through([(0.0, 0.0), (80.0, 0.0), (80.0, 8.0), (0.0, 60.0)], 100.0),
     around(60.0, 0.98, 30),
+    turned(oval(100.0, 50.0), 30.0),
+    turned(box(200.0, 100.0), 2.0),
+    walk([(0.0, 0.0), (200.0, 0.0), (60.0, 150.0), (0.0, 0.0)]),
   )
 
   expect_same_when_scaled(shaken(samples, 1.0), each(1.0 / 1024.0, 1024.0))
