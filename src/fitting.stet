@@ -34,17 +34,14 @@ pub fn offer(samples: [Sample], ink: [Point], options: Options) -> Offer? {
   tolerance = try options.shape_tolerance
   steps = readings.step_lengths(ink, options.still_radius)
   spread = try Spread.of(ink, steps)
-
-  // Any blot would fit a shape that's no bigger than the tolerance around it.
-  min_extent = 2.0 * max(tolerance, options.still_radius)
   drawing = Drawing {
     samples,
     ink,
     spread,
     readings: readings.along(ink, steps),
     tolerance,
-    min_extent,
-    is_broad: breadth.is_over(min_extent, samples, spread.axis().perpendicular()),
+    // Any blot would fit a shape that's no bigger than the tolerance around it.
+    min_extent: 2.0 * max(tolerance, options.still_radius),
     // Rounding could take the mean just out of range.
     width: spread.width.clamp(options.min_width, options.max_width),
   }
@@ -60,8 +57,6 @@ data Drawing {
   readings: List<Position>,
   tolerance: F64,
   min_extent: F64,
-  // Whether the samples span that much in every direction.
-  is_broad: Bool,
   width: F64,
 }
 
@@ -111,7 +106,6 @@ fn Drawing.proposal(self, kind: Kind) -> Shape? {
   match kind {
     :line => :line(try @spread.line(@ink))
     :circle => :circle(try @spread.circle())
-    _ if not @is_broad => none
     :ellipse => {
       fitted = try ellipse.fit(@readings, @spread.middle, @spread.axis())
       :ellipse(fitted.with_tips_near(@ink, @tolerance))
@@ -133,9 +127,14 @@ fn Drawing.offer_of(self, shape: Shape) -> Offer? {
     return none
   }
 
+  if shape is not (:line(_) | :circle(_)) and not @is_broad() { return none }
   points = shape.outline(@tolerance).map(at => Point { x: at.x, y: at.y, width: @width })
   if not outline.fits(points, @samples, @ink, @tolerance) { return none }
   Offer { shape, points }
+}
+
+fn Drawing.is_broad(self) -> Bool {
+  breadth.is_over(@min_extent, @samples, @spread.axis().perpendicular())
 }
 
 // The ink's means: of its position, its width, and products of the offsets from that position.
