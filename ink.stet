@@ -132,7 +132,9 @@ pub fn Stroke.preview(self, now: Duration) -> Preview {
 
   claim if result.offer is some(offer) {
     pause.has_paused(@samples, now, @options)
+      and @options.shape_kinds.has(offer.shape.kind())
       and @options.shape_tolerance is some(tolerance)
+      and offer.shape.has_every_side_in(@finish(), tolerance)
       and offer.shape.is_near_all(@samples, @finish(), tolerance)
       and outline.is_near_all(offer.points, @samples, @finish(), tolerance)
   }

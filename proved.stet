@@ -1,6 +1,6 @@
 // This file is only here for its proofs. It has no "pub module" line, so the package's users can't
 // import it.
-import ./ink { Stroke }
+import ./ink { Options, Stroke }
 
 // `add` claims that a stroke's samples are just its batches joined together. So this compares two
 // strokes that were batched in any two ways, with any frames drawn in between.
@@ -10,4 +10,18 @@ pub proof fn batching_is_ignored(one: Stroke, other: Stroke, now: Duration) {
   claim identical(one.settled, other.settled)
   claim identical(one.finish(), other.finish())
   claim identical(one.preview(now).offer, other.preview(now).offer)
+}
+
+// The two strokes differ only in the kinds that they allow. That they then have the same ink is
+// taken as given here, and is tested in tests/choice.tests.
+pub proof fn more_kinds_keep_an_offer(fewer: Stroke, more: Stroke, now: Duration) {
+  require identical(more.options, Options {
+    ..fewer.options,
+    shape_kinds: more.options.shape_kinds,
+  })
+
+  require every kind in fewer.options.shape_kinds { more.options.shape_kinds.has(kind) }
+  require identical(fewer.samples, more.samples), identical(fewer.finish(), more.finish())
+
+  claim if fewer.preview(now).offer is not none { more.preview(now).offer is not none }
 }

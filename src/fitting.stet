@@ -26,7 +26,9 @@ pub data Offer {
 
 pub fn offer(samples: [Sample], ink: [Point], options: Options) -> Offer? {
   claim if result is some(offered) {
-    options.shape_tolerance is some(allowed)
+    options.shape_kinds.has(offered.shape.kind())
+      and options.shape_tolerance is some(allowed)
+      and offered.shape.has_every_side_in(ink, allowed)
       and offered.shape.is_near_all(samples, ink, allowed)
       and outline.is_near_all(offered.points, samples, ink, allowed)
   }
@@ -61,6 +63,9 @@ data Drawing {
 }
 
 fn Drawing.best_fit(self, kinds: [Kind]) -> Offer? {
+  claim if result is some(offered) { kinds.has(offered.shape.kind()) and @is_close_to(offered) }
+  claim (result is not none) == any kind in kinds { @fit_of(kind) is not none }
+
   if @fit_if_allowed(:line, kinds) is some(line) { return line }
 
   // Checking a shape costs far more than ranking it, so those after the winner aren't checked.
@@ -82,6 +87,16 @@ data Rival { shape: Shape, mean_distance: F64 }
 
 // The proposals for the closed kinds that are allowed, nearest first. A tie keeps the order here.
 fn Drawing.rivals(self, kinds: [Kind]) -> List<Rival> {
+  claim every rival in result {
+    kinds.has(rival.shape.kind()) and identical(@proposal(rival.shape.kind()), some(rival.shape))
+  }
+
+  claim every kind in kinds {
+    if kind != :line and @proposal(kind) is some(shape) {
+      any rival in result { identical(rival.shape, shape) }
+    }
+  }
+
   var rivals = List<Rival>()
   for kind in [Kind.circle, :ellipse, :rectangle, :triangle] {
     if kinds.has(kind) and @proposal(kind) is some(shape) {
@@ -99,10 +114,14 @@ fn Drawing.mean_distance(self, shape: Shape) -> F64 {
 }
 
 fn Drawing.fit_if_allowed(self, kind: Kind, kinds: [Kind]) -> Offer? {
-  if kinds.has(kind) { @fit(try @proposal(kind)) } else { none }
+  if kinds.has(kind) { @fit_of(kind) } else { none }
 }
 
+fn Drawing.fit_of(self, kind: Kind) -> Offer? { @fit(try @proposal(kind)) }
+
 fn Drawing.proposal(self, kind: Kind) -> Shape? {
+  claim if result is some(shape) { shape.kind() == kind }
+
   match kind {
     :line => :line(try @spread.line(@ink))
     :circle => :circle(try @spread.circle())
@@ -117,12 +136,16 @@ fn Drawing.proposal(self, kind: Kind) -> Shape? {
 
 // Offers the shape level if it can be, and otherwise as it is.
 fn Drawing.fit(self, shape: Shape) -> Offer? {
+  claim if result is some(found) { found.shape.kind() == shape.kind() and @is_close_to(found) }
+
   if shape.leveled() is some(level) and @offer_of(level) is some(offered) { return offered }
   @offer_of(shape)
 }
 
 // Every offer is made here. Returns none unless both the shape and its points fit.
 fn Drawing.offer_of(self, shape: Shape) -> Offer? {
+  claim if result is some(offered) { identical(offered.shape, shape) and @is_close_to(offered) }
+
   if not (shape.least_extent() > @min_extent and shape.fits(@samples, @ink, @tolerance)) {
     return none
   }
@@ -131,6 +154,12 @@ fn Drawing.offer_of(self, shape: Shape) -> Offer? {
   points = shape.outline(@tolerance).map(at => Point { x: at.x, y: at.y, width: @width })
   if not outline.fits(points, @samples, @ink, @tolerance) { return none }
   Offer { shape, points }
+}
+
+spec fn Drawing.is_close_to(self, offered: Offer) -> Bool {
+  offered.shape.has_every_side_in(@ink, @tolerance)
+    and offered.shape.is_near_all(@samples, @ink, @tolerance)
+    and outline.is_near_all(offered.points, @samples, @ink, @tolerance)
 }
 
 fn Drawing.is_broad(self) -> Bool {

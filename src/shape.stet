@@ -84,7 +84,9 @@ internal fn Shape.leveled(self) -> Shape? {
 
 // Whether all that was drawn is near the shape, and all of the shape was drawn.
 pub fn Shape.fits(self, samples: [Sample], ink: [Point], tolerance: F64) -> Bool {
-  claim if result { @is_near_all(samples, ink, tolerance) }
+  claim if result {
+    @is_near_all(samples, ink, tolerance) and @has_every_side_in(ink, tolerance)
+  }
 
   samples.all(sample => @distance_to(sample.position()) <= tolerance)
     and ink.all(point => @distance_to(point.position()) <= tolerance)
@@ -96,33 +98,44 @@ pub spec fn Shape.is_near_all(self, samples: [Sample], ink: [Point], tolerance: 
     and every point in ink { @distance_to(point.position()) <= tolerance }
 }
 
+// A polygon's sides and the ink are near each other, all along both.
+pub spec fn Shape.has_every_side_in(self, ink: [Point], tolerance: F64) -> Bool {
+  match self {
+    :rectangle(rectangle) => is_inked(rectangle.outline(), ink, tolerance)
+    :triangle(triangle) => is_inked(triangle.outline(), ink, tolerance)
+    :line(_) | :circle(_) | :ellipse(_) => true
+  }
+}
+
 // Given that every point of the ink is near the shape, whether it covers the shape as well. A
 // circle leaves room for its outline's sag, so that the ink covers that too.
 fn Shape.is_traced_by(self, ink: [Point], tolerance: F64) -> Bool {
   match self {
     :line(line) => line.is_traced_by(ink, tolerance)
     :circle(circle) => circle.is_traced_by(ink, tolerance * (1.0 - max_sag))
-    :ellipse(ellipse) => is_ellipse_traced(ellipse, positions(ink), tolerance)
-    :rectangle(_) | :triangle(_) => paths.are_near(@outline(tolerance), positions(ink), tolerance)
+    :ellipse(ellipse) => is_ellipse_traced(ellipse, ink, tolerance)
+    :rectangle(_) | :triangle(_) => is_inked(@outline(tolerance), ink, tolerance)
   }
 }
 
 // The ink is compared with the outline, leaving room for its sag so that the ellipse is near too.
-fn is_ellipse_traced(ellipse: Ellipse, path: [Position], tolerance: F64) -> Bool {
+fn is_ellipse_traced(ellipse: Ellipse, ink: [Point], tolerance: F64) -> Bool {
   // A huge ellipse's outline could fill the memory, so rougher ones are tried first. Ink that
   // follows one has enough points of its own to be worth the next.
   for part in [1e-4, 1e-6, 1e-8, 1e-10, 1e-12, 1e-14] {
     sag = part * ellipse.long_radius()
     if sag <= tolerance { break }
     rough = ellipse.outline(min_circle_pieces, sag)
-    if not paths.are_near(rough, path, tolerance + sag) { return false }
+    if not is_inked(rough, ink, tolerance + sag) { return false }
   }
 
   fine = ellipse.outline(min_circle_pieces, tolerance * max_sag)
-  paths.are_near(fine, path, tolerance * (1.0 - max_sag))
+  is_inked(fine, ink, tolerance * (1.0 - max_sag))
 }
 
-fn positions(ink: [Point]) -> List<Position> { ink.map(point => point.position()) }
+fn is_inked(outline: [Position], ink: [Point], tolerance: F64) -> Bool {
+  paths.are_near(outline, ink.map(point => point.position()), tolerance)
+}
 
 // Places along the outline, to be joined by straight lines.
 internal fn Shape.outline(self, tolerance: F64) -> List<Position> {
