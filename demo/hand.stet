@@ -11,6 +11,9 @@ pub table Figure | duration: Duration | hold: Duration {
   star           | 3s                 | 0s
   line           | 1500ms             | 700ms
   circle         | 2s                 | 700ms
+  ellipse        | 2s                 | 700ms
+  rectangle      | 2400ms             | 700ms
+  triangle       | 2100ms             | 700ms
 }
 
 // Where the hand means to be, as `progress` goes from 0 to 1. Each figure fits in 200 by 140.
@@ -29,7 +32,20 @@ fn Figure.position(self, progress: F64) -> Vec2<F64> {
     }
     :line => vec2(20.0 + 160.0 * progress, 110.0 - 80.0 * progress + 3.0 * (tau * progress).sin())
     :circle => on_ring(progress) + vec2(4.0 * (2.0 * tau * progress).sin(), 0.0)
+    :ellipse => {
+      offset = vec2(80.0 * (tau * progress).cos(), 40.0 * (tau * progress).sin())
+      vec2(100.0, 72.0) + offset.rotate(vec2(0.96, -0.28))
+    }
+    :rectangle => on_polygon([(24.0, 30.0), (174.0, 24.0), (177.0, 114.0), (26.0, 118.0)], progress)
+    :triangle => on_polygon([(25.0, 124.0), (85.0, 16.0), (178.0, 112.0)], progress)
   }
+}
+
+fn on_polygon(places: [(F64, F64)], turns: F64) -> Vec2<F64> {
+  corners = places.map(((x, y)) => vec2(x, y))
+  sides = turns * F64(corners.size)
+  side = sides.floor().to_int() else panic("too many turns")
+  corners[side % corners.size].mix(corners[(side + 1) % corners.size], sides - F64(side))
 }
 
 fn on_ring(turns: F64) -> Vec2<F64> {

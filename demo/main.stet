@@ -1,4 +1,4 @@
-// Prints an SVG picture of four shaky strokes: as the pen reported them, in the middle of being
+// Prints an SVG picture of seven shaky strokes: as the pen reported them, in the middle of being
 // drawn, and as they end up.
 import ink { Offer, Point, Sample, Stroke }
 import markup
@@ -58,12 +58,13 @@ fn main() {
       """)
   }
 
+  width = 200 * Figure.all.size
   picture: Html = """
-    <svg xmlns='http://www.w3.org/2000/svg' viewBox='0 0 800 480' font-family='sans-serif' font-size='12'>
-    <rect width='800' height='480' fill='white'/>
+    <svg xmlns='http://www.w3.org/2000/svg' viewBox='0 0 {width} 480' font-family='sans-serif' font-size='12'>
+    <rect width='{width}' height='480' fill='white'/>
     <text x='10' y='18'>Raw samples</text>
     <text x='10' y='178'>Halfway: settled in black, the tail in blue, and its predicted tip in red</text>
-    <text x='10' y='338'>Finished, after holding still at the end of the last two</text>
+    <text x='10' y='338'>Finished, after holding still at the end of the last five</text>
     {columns}
     </svg>
     """

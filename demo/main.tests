@@ -4,6 +4,12 @@ test "the held figures become shapes, and the others stay freehand" {
   expect draw(Figure.line.samples()).size == 2
   ring = draw(Figure.circle.samples())
   expect ring.first() == ring.last()
+  expect draw(Figure.ellipse.samples()).size == 361
+  expect draw(Figure.triangle.samples()).size == 4
+
+  // It's drawn at a slant of 2°, and leveled.
+  box = draw(Figure.rectangle.samples())
+  expect box.size == 5 and box[0].y == box[1].y
 
   samples = each(Figure.loops, Figure.star).samples()
   expect draw(samples).last()?.position() == samples.last()?.position()
@@ -14,5 +20,5 @@ test "the picture is an SVG with a predicted tip in it" {
   _ = with Console = edit stdout { main() }
   picture = stdout.out.utf8_lossy()
   expect picture.starts_with("<svg") and picture.ends_with("</svg>\n")
-  expect picture.count("crimson") == 4
+  expect picture.count("crimson") == 7
 }
