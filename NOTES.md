@@ -2,6 +2,7 @@
 
 ## Open questions
 - **Is a side or a corner "drawn" whenever all of it is within the tolerance of the ink?** Rule 13 is read that way, since the ticket allows any gap that the tolerance does. So a small ring can be offered as a square if circles and ellipses aren't allowed, and a side that's barely over twice the tolerance can be nearly all gap. A stricter reading would need a rule for how sharp a corner has to be, and how much of a side has to be inked.
+- **Do the preview's budgets cover strokes that no hand draws?** An oval with very sparse samples, such as hundreds of laps of a few each, can miss them (README.md, Limits). Its ink has up to nine points for each sample, and all are checked, so it's left.
 
 ## Rules that must always hold
 1. Ink that has settled never moves, and the finished stroke begins with all of it. Only a shape that I accept replaces it.

@@ -1,6 +1,6 @@
 # ink
 
-A Stet package that turns shaky pen samples into steady ink, for drawing and signature programs. It smooths more at low speed, keeps sharp corners, predicts a short tip, and offers a line or a circle when the pen holds still. It reads no clock and draws nothing itself.
+A Stet package that turns shaky pen samples into steady ink, for drawing and signature programs. It smooths more at low speed, keeps sharp corners, predicts a short tip, and offers a line, a circle, an ellipse, a rectangle or a triangle when the pen holds still. It reads no clock and draws nothing itself.
 
 Add it to your program with `stet add PATH/TO/THIS/FOLDER pen/ink`.
 
@@ -45,10 +45,24 @@ A sample from far in the future is accepted. It looks like the end of a long sil
 | `still_radius` | 4 | The pen is still once it has been this near its latest sample for `hold_time`. That begins a pause, which lasts until a sample is over twice this far from where the pen was last still. |
 | `hold_time` | 500ms | How long the pen has to stay put before a pause begins |
 | `shape_tolerance` | 8 | How far a shape may be from what was drawn. `none` turns offers off, as a signature needs. |
+| `shape_kinds` | `Kind.all` | The kinds that may be offered, in any order, such as `[:line, :circle]`. With `[]` there are no offers. |
 
 Lengths are in your samples' units, and the defaults suit CSS pixels. Set them as in `Stroke.new(ink.Options { shape_tolerance: none })`. A length has to be from 1e-9 to 1e12, so `smoothing` can't be 0. A width has to be from 0 to 1e12, `min_width` can't be over `max_width`, and a delay can't be negative. Building an `Options` that breaks these rules panics, so check any that come from a user.
 
-A frame takes under a millisecond, however long the stroke is. During a pause, each preview also fits the whole stroke, which takes about 0.04 ms for every 1,000 samples.
+A frame takes under a millisecond, however long the stroke is. During a pause, each preview also fits the whole stroke, which takes up to about 1 ms for 2,000 samples, and 0.1 s for 200,000.
+
+## Shapes
+| Kind | Its `shape` has | Its `points` |
+|-|-|-|
+| `line` | `start`, `end` | 2 |
+| `circle` | `center`, `radius` | 361 or more |
+| `ellipse` | `center`, `first_radius`, `second_radius`, `angle` | 361 or more |
+| `rectangle` | `center`, `width`, `height`, `angle` | 5 |
+| `triangle` | three `corners`, in no set order | 4 |
+
+A closed shape's last point is exactly its first. An angle is in radians, from the x axis toward the y axis, over −45° and up to 45°. The width, or the first radius, lies along it.
+
+If several allowed kinds fit, a line wins, and otherwise the one that's nearest the ink. But an ellipse only competes with a circle if it's at least 1.25 times as long as it's wide. A rectangle or an ellipse within 5° of level is offered with an angle of exactly 0, if that fits. NOTES.md has the rules in full.
 
 ## Limits
 The defaults suit a tremor of up to about 1.4 units each way. These figures are for a simulated one of 8 to 9 Hz along both axes, whose height is how far it goes each way (tests/tremor.tests).
@@ -60,10 +74,31 @@ The defaults suit a tremor of up to about 1.4 units each way. These figures are 
   - At a height of 3 and 20 units a second, it keeps about three quarters of its wobble, which is worse than the half or so that's kept at 100 units a second.
 - **A wide tremor delays an offer, or prevents it.** A pause can only begin at a moment when the latest sample is within `still_radius` of the whole swing. With the default, an offer is under 0.2 s late up to a height of 2. From about 2.5 it can be seconds late or never come, depending on where the samples fall in the swing, and from 2.9 it never comes. Once it has come, it stays. For a wider tremor, set `still_radius` to twice the height. `shape_tolerance` has to be three times the height, or the offer flickers, since a line ends level with the latest sample.
 
+No rule can always tell what a small or sloppy figure meant. These counts are of 100 simulated figures that are offered as their own kind, with the default options (tests/limits.tests). The others get another kind, or no offer.
+
+- **A small figure may be missed.** A closed shape has to be over 16 across where it's narrowest. These have a tremor of 1, and corners that are off by up to 2.
+
+  | Figure | Fewer than 100 | All 100 |
+  |-|-|-|
+  | Box, by its sides | 80 at 16 to 20 | at 20 to 25 |
+  | Triangle, by its sides | 84 at 20 to 25 | at 25 to 30 |
+  | Circle, by its diameter | 62 at 16 to 20 | at 25 to 30 |
+  | Oval, by its short diameter | 89 at 16 to 20 | at 20 to 25 |
+
+- **So may a sloppy one.** With corners that are off by up to 4 along each axis, all 100 larger boxes and triangles are found. At 8, it's 79 boxes and 85 triangles.
+- **The fit can miss a shape that's only just within the tolerance,** since it tries one of each kind. A figure 200 wide whose outline wanders by 3 along each axis is found all 100 times. At 5, it's 94 boxes, 73 triangles and 83 ovals. Thin triangles and ovals are missed sooner.
+- **A small figure fits several kinds.** If its own isn't allowed, it can get another. A square of 50 fits a circle, a circle up to 58 wide fits a square, and one up to 39 wide fits a triangle. A lower `shape_tolerance` tells them apart.
+- **A near tie can flicker during a hold,** since each preview chooses afresh, and a trembling pen moves the end of the ink. A silent pen's offer never changes. With a tremor of 1.5, each of these can change over 80 times in five seconds, and is steady just outside its range.
+  - A square of 50 that's rounded 49% to 52% of the way to a circle changes between the two.
+  - An oval 80 wide, and 1.245 to 1.255 times as long, changes between a circle and an ellipse.
+  - A box 100 by 50 that's turned by 4.8° to 5° changes between level and tilted. So can a larger one whose level form only just fits.
+
+An ellipse's preview can take over 4 ms for 2,000 samples if those are very sparse: 150 or more laps of at most 13 samples each, or an oval thousands of units wide whose samples are hundreds apart. The slowest that was found, with four samples a lap, takes about 13 ms, and 1.3 s for 200,000 samples.
+
 A contrived hold can be slow, if a huge number of samples come within one hold time and each only just misses being still, in a direction of its own. With 100,000 on a circle of radius 3 and then 100,000 on one of radius 1.001, all at one time, adding them takes about a second. At 1.000001 it takes 12 s, and a nearer miss can take longer.
 
 ## The demo
-demo/main.stet draws four shaky strokes, and prints a picture of them before, during and after.
+demo/main.stet draws seven shaky strokes, and prints a picture of them before, during and after.
 
     stet build demo/main.stet -o tmp/demo && tmp/demo > tmp/ink.svg
 
@@ -76,11 +111,13 @@ demo/main.stet draws four shaky strokes, and prints a picture of them before, du
 - A batch is refused exactly when it has a bad sample. The stroke is then unchanged, and the failure has the index of the first bad one.
 - A shape is only offered during a pause. One begins when the pen is still: it has been within `still_radius` of its latest sample for the hold time, and silence counts as staying put. It lasts until a sample lands more than twice `still_radius` from where the pen was last still.
 - Throughout a pause, every preview offers whatever shape the fit finds. So an offer stays until the pause ends, or the fit finds none. That it finds the shapes that it should is only tested.
+- An offer is always of a kind that's in `shape_kinds`.
+- For the same samples and ink, allowing more kinds never turns an offer into none. That the kinds don't affect the ink is only tested.
 
-The proofs don't say where the ink goes between its ends, how wide it is, which flaw a refusal names, or that any shape ever fits or any tip is given.
+The proofs don't say where the ink goes between its ends, how wide it is, which flaw a refusal names, which kind wins, or that any shape ever fits or any tip is given.
 
 ## What's checked on every call
-A shape is only offered if every sample and every point of the ink is within the tolerance of both its `shape` and the lines through its `points`. It's proved that no offer skips these checks. The distance formulas that they use are only tested, against separate ones.
+A shape, leveled or not, is only offered if every sample and every point of the ink is within the tolerance of both its `shape` and the lines through its `points`. A rectangle or a triangle also needs every part of its sides to be that near the ink, and every part of the ink that near them. It's proved that no offer skips these checks. The distance formulas and the walk along both paths that they use are only tested, against separate ones.
 
 ## What's only tested
 These are tested on generated strokes, with any options. The lengths allow for the rounding of the coordinates, which is under 1e-15 of the largest.
@@ -91,8 +128,11 @@ These are tested on generated strokes, with any options. The lengths allow for t
 
 These are tested on examples, or on generated strokes with most options left at their defaults.
 - The ink covers the whole of an offered shape, and keeps within the tolerance between its own points too.
-- An offer's points follow its shape, and good lines and circles do get offered.
-- A trembling rest barely changes an offer's shape or width, wherever it is and however long.
+- An offer's points follow its shape, and good figures of each kind do get offered. That's at least 95 in 100 shaky boxes, triangles and ovals.
+- The winner is the one that the rules name, but for an exact tie, which isn't tested. It's leveled when it should be, and its angle is in range.
+- A scratching out that's no wider than twice the tolerance is never a rectangle, an ellipse or a triangle.
+- A preview during a pause takes under 4 ms for 2,000 samples, and under a second for 200,000, apart from the limit above (test/long_figures.stet).
+- A trembling rest barely changes a line's or a circle's place or width, wherever it is and however long.
 - A hold of 200,000 samples takes a fraction of a second to add, even if they share a time, apart from the limit above (test/long_hold.stet).
 - Slow strokes are smoothed more, within the limits above, even if the pen jitters or only reports whole units.
 - The tip is near where the pen goes next, even on a coarse clock or at the start of a jittery stroke.
