@@ -1,8 +1,7 @@
 # Notes
 
 ## Open questions
-- **Is a side or a corner "drawn" whenever all of it is within the tolerance of the ink?** Rule 13 is read that way, since the ticket allows any gap that the tolerance does. So a small ring can be offered as a square if circles and ellipses aren't allowed, and a side that's barely over twice the tolerance can be nearly all gap. A stricter reading would need a rule for how sharp a corner has to be, and how much of a side has to be inked.
-- **Do the preview's budgets cover strokes that no hand draws?** An oval with very sparse samples, such as hundreds of laps of a few each, can miss them (README.md, Limits). Its ink has up to nine points for each sample, and all are checked, so it's left.
+None.
 
 ## Rules that must always hold
 1. Ink that has settled never moves, and the finished stroke begins with all of it. Only a shape that I accept replaces it.
@@ -17,7 +16,10 @@
 10. A long hold doesn't make adding samples slower and slower, even if they share a time. A burst that's built to break this is exempt (README.md, Limits).
 11. I'm never offered a kind of shape that I didn't allow.
 12. Allowing more kinds may change an offer, but never turns it into none.
-13. I'm never offered a side or a corner that I didn't draw.
+13. I'm never offered a side or a corner that I didn't draw. It's drawn if all of it is within the tolerance of the ink.
+14. A taper never moves or drops a point of my finished stroke, never widens one, and never takes one below `min_width`.
+15. With no taper, no point is thinned, added or held back for one.
+16. I get the same offer, with the same points and widths, with any taper or none.
 
 ## Other rules
 - A corner is an abrupt turn of 65° or more, or of 90° in writing that's smaller than `smoothing`. Gentler ones are rounded a little.
@@ -26,6 +28,7 @@
 - Corners and small writing win over a large tremor, which looks like them. To steady one, the caller raises `smoothing`.
 - Smoothing is halved at a speed of one `smoothing` length in 40 ms, which is 300 units a second by default.
 - Points settle by distance and not by time, about two `smoothing` lengths behind the pen. So the tail stays provisional while the pen rests.
+- A taper holds each point back for a further `taper` of ink. Nothing settles until twice `taper` would have settled without one, since the reach can change until then.
 - Ink points don't match samples one for one. Samples closer together than a twelfth of `smoothing` are merged, keeping the hardest pressure. So are those of a pen that jitters back over its own path, within a third of `smoothing`. Sparse ones get points on a curve between them.
 - Samples may share a time, and a preview's `now` may be earlier than the last sample. It then counts as that sample's time.
 - A sample from far in the future is accepted, as the end of a long silence.
@@ -49,3 +52,10 @@
 - A closed shape's last point is exactly its first. A rectangle has five points, and a triangle four.
 - A circle's or an ellipse's points are 360 straight pieces, or more if those would cut into it by over 1% of the tolerance. One that only fits by that last 1% may not be offered.
 - A shape has one width, which is the stroke's mean along its length.
+- A very sparse oval may miss the preview's budgets (README.md, Limits).
+- A taper's distances are along the straight pieces between the ink's points. A trembling rest counts for the ink that it leaves, and the predicted tip doesn't count.
+- The reach is `taper`, or half the ink's length if that's less. Within the reach of the nearer end, a point keeps the share distance / reach of its width above `min_width`. Ink with no length is unchanged.
+- If no point lies at the reach from an end, one is added there, in proportion between the untapered points on either side. Where the two reaches meet, they share one.
+- A point lies at the reach if it's off by no more than a billionth of the reach. Far from the origin it may be off by the rounding of its coordinates, but never by over a thousandth of the reach.
+- A preview is tapered as if the pen had lifted at the latest sample, and its tip has the width of the point before it.
+- A shape is fitted to the untapered ink, takes its width from that, and isn't tapered.
