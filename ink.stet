@@ -17,6 +17,7 @@ import ./src/pen
 import ./src/prediction
 import ./src/rectangle
 import ./src/shape
+import ./src/taper { Taper }
 import ./src/tracer { Tracer }
 import ./src/triangle
 
@@ -54,6 +55,7 @@ pub type Stroke {
   // Every sample that `add` has accepted, in order.
   pub readonly samples: List<Sample>,
   tracer: Tracer,
+  taper: Taper,
   checkpoint: pause.Checkpoint,
   // Every point that `add` has returned so far, in order.
   pub readonly settled: List<Point>,
@@ -61,7 +63,7 @@ pub type Stroke {
   // The ink depends only on the options and the samples, and not on how those were batched.
   claim identical(
     tracer.replay(@options, @samples),
-    some(tracer.Replay { tracer: @tracer, settled: @settled }),
+    some(tracer.Replay { tracer: @tracer, settled: @taper.ink }),
   )
 
   // The same goes for the pause, whose search relies on the samples being in order.
@@ -70,7 +72,7 @@ pub type Stroke {
 
   // The tracer keeps track of both ends of the pen's path.
   claim if @samples.first() is some(first) and @samples.last() is some(last) {
-    @tracer.begins_at(first.position(), @settled)
+    @tracer.begins_at(first.position(), @taper.ink)
       and @tracer.is_holding_back()
       and identical(@tracer.pen(), some(last.position()))
   }
@@ -82,6 +84,7 @@ pub fn Stroke.new(options: Options = Options {}) -> Stroke {
     options,
     samples: [],
     tracer: Tracer.new(options),
+    taper: Taper.new(),
     checkpoint: pause.Checkpoint.new(),
     settled: [],
   }
@@ -113,7 +116,7 @@ pub fn Stroke.add(edit self, batch: [Sample]) -> List<Point> fails BadSample {
   for sample in batch {
     @samples.push(sample)
     @checkpoint.keep_up(@samples, @options)
-    @settled.append(@tracer.follow(sample))
+    @taper.follow(@tracer.follow(sample), @options, edit @settled)
   }
 
   copy @settled[already_settled..]
@@ -134,17 +137,17 @@ pub fn Stroke.preview(self, now: Duration) -> Preview {
     pause.has_paused(@samples, now, @options)
       and @options.shape_kinds.has(offer.shape.kind())
       and @options.shape_tolerance is some(tolerance)
-      and offer.shape.has_every_side_in(@finish(), tolerance)
-      and offer.shape.is_near_all(@samples, @finish(), tolerance)
-      and outline.is_near_all(offer.points, @samples, @finish(), tolerance)
+      and offer.shape.has_every_side_in(@untapered(), tolerance)
+      and offer.shape.is_near_all(@samples, @untapered(), tolerance)
+      and outline.is_near_all(offer.points, @samples, @untapered(), tolerance)
   }
 
   // Whatever fits is offered for as long as the pause lasts.
   claim if pause.has_paused(@samples, now, @options) {
-    identical(result.offer, fitting.offer(@samples, @finish(), @options))
+    identical(result.offer, fitting.offer(@samples, @untapered(), @options))
   }
 
-  drawn = @tracer.remainder()
+  drawn = @remainder()
   end = drawn.last() else return Preview { tail: [], predicted: 0, offer: none }
   tip = prediction.tip(@samples, now, @options)
     .map(ahead => Point { ..end, x: ahead.x, y: ahead.y })
@@ -156,7 +159,7 @@ fn Stroke.offer(self, now: Duration) -> Offer? {
     return none
   }
 
-  fitting.offer(@samples, @finish(), @options)
+  fitting.offer(@samples, @untapered(), @options)
 }
 
 // Returns the whole stroke as it was drawn: the settled points, and then the rest of the way to the
@@ -169,5 +172,11 @@ pub fn Stroke.finish(self) -> List<Point> {
   claim never panics
   claim terminates
 
-  @settled + @tracer.remainder()
+  @settled + @remainder()
 }
+
+// The ink after the settled points, as it would be if the pen lifted now.
+fn Stroke.remainder(self) -> List<Point> { @taper.remainder(@tracer.remainder(), @options) }
+
+// What `finish` would return with no taper. Shapes are fitted to this.
+internal fn Stroke.untapered(self) -> List<Point> { @taper.ink + @tracer.remainder() }

@@ -21,7 +21,7 @@ pub proof fn more_kinds_keep_an_offer(fewer: Stroke, more: Stroke, now: Duration
   })
 
   require every kind in fewer.options.shape_kinds { more.options.shape_kinds.has(kind) }
-  require identical(fewer.samples, more.samples), identical(fewer.finish(), more.finish())
+  require identical(fewer.samples, more.samples), identical(fewer.untapered(), more.untapered())
 
   claim if fewer.preview(now).offer is not none { more.preview(now).offer is not none }
 }

@@ -12,6 +12,8 @@ pub data Options {
   // The ink's width at no pressure and at full pressure.
   min_width: Width = 1.0,
   max_width: Width = 4.0,
+  // How far along the ink each end thins out, down to `min_width`. With none, the ends are blunt.
+  taper: Length? = none,
   // How far around each point a slow stroke is averaged. Wobbles smaller than this fade, and so do
   // details, so lower it for tiny writing.
   smoothing: Length = 12.0,
