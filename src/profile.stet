@@ -1,6 +1,7 @@
 // The shape of a taper: how ink of a known length thins toward its ends.
 
 import ./pen { Point }
+import ./station { Station }
 
 // These two are parts of the reach, and bound how far from it a point can be put by rounding alone.
 // The first allows for adding up the distance. The second keeps a thin point from standing in for a
@@ -8,29 +9,21 @@ import ./pen { Point }
 const min_slack = 1e-9
 const max_slack = 1e-3
 
-// A point of the untapered ink, and the length of the ink up to it.
-pub data Station { point: Point, along: F64 }
-
-pub fn Station.after(previous: Station?, point: Point) -> Station {
-  before = previous else return Station { point, along: 0.0 }
-  Station { point, along: before.along + (point.position() - before.point.position()).length() }
-}
-
-pub data Profile { length: F64, reach: F64, min_width: F64 }
+pub type Profile { end: Station, reach: F64, min_width: F64 }
 
 pub fn Profile.ending_at(end: Station, taper: F64, min_width: F64) -> Profile {
-  Profile { length: end.along, reach: min(taper, end.along / 2.0), min_width }
+  Profile { end, reach: min(taper, end.distance_from_start() / 2.0), min_width }
 }
 
 // A point of the untapered ink, and its distance from one of the ends.
 data Measured { point: Point, distance: F64 }
 
 fn from_start(station: Station) -> Measured {
-  Measured { point: station.point, distance: station.along }
+  Measured { point: station.point, distance: station.distance_from_start() }
 }
 
 fn Profile.from_end(self, station: Station) -> Measured {
-  Measured { point: station.point, distance: @length - station.along }
+  Measured { point: station.point, distance: station.distance_to(@end) }
 }
 
 // Adds the station's point to `points` at its tapered width, after any that are needed on the way.
@@ -53,7 +46,7 @@ fn Profile.mark_reaches(self, from: Station, to: Station, edit points: List<Poin
     points.push(point)
 
     // In a short stroke, the same point is at the reach from both ends.
-    if @is_at_reach(Measured { point, distance: @length - @reach }) { return }
+    if @is_at_reach(Measured { point, distance: @end.distance_from_start() - @reach }) { return }
   }
 
   if @point_between(@from_end(to), @from_end(from)) is some(point) { points.push(point) }

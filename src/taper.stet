@@ -2,7 +2,8 @@
 
 import ./options { Options }
 import ./pen { Point }
-import ./profile { Profile, Station }
+import ./profile { Profile }
+import ./station { Station }
 
 pub type Taper {
   // Every point that the tracer has settled, at its untapered width.

@@ -1,5 +1,5 @@
 // No length is built into the package, so what the other tests show in pixels holds in any units.
-import ink { Options, Point, Sample }
+import ink { Length, Options, Point, Sample }
 import ./hand {
   Move, around, box, oval, scaled, scribble, shaken, stroke_of, through, turned, walk,
 }
@@ -25,10 +25,15 @@ fn points_times(points: [Point], factor: F64) -> List<Point> {
 }
 
 // The factor has to be a power of two. That changes no rounding, so the results match exactly.
-fn expect_same_when_scaled(samples: [Sample], factor: F64) {
+fn expect_same_when_scaled(samples: [Sample], factor: F64, taper: Length? = none) {
   last = samples.last() else return
-  stroke = stroke_of(samples)
-  other = stroke_of(scaled(samples, factor), defaults_times(factor))
+  stroke = stroke_of(samples, Options { taper })
+  options = Options {
+    ..defaults_times(factor),
+    taper: taper.map(length => Length(length * factor)),
+  }
+
+  other = stroke_of(scaled(samples, factor), options)
   expect other.settled == points_times(stroke.settled, factor)
   for now in [last.time, last.time + 1s] {
     preview = stroke.preview(now)
@@ -40,6 +45,10 @@ fn expect_same_when_scaled(samples: [Sample], factor: F64) {
 
 test "any scribble is the same in other units" (moves: List<Move>) {
   expect_same_when_scaled(scribble(moves), 1.0 / 1024.0)
+}
+
+test "so is its taper" (moves: List<Move>) {
+  expect_same_when_scaled(scribble(moves), 1.0 / 1024.0, taper: 10.0)
 }
 
 test "tips, corners and shapes are the same in other units" {
