@@ -116,7 +116,7 @@ pub fn Stroke.add(edit self, batch: [Sample]) -> List<Point> fails BadSample {
   for sample in batch {
     @samples.push(sample)
     @checkpoint.keep_up(@samples, @options)
-    @taper.follow(@tracer.follow(sample), @options, edit @settled)
+    for point in @tracer.follow(sample) { @taper.extend(point, @options, edit @settled) }
   }
 
   copy @settled[already_settled..]

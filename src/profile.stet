@@ -9,7 +9,7 @@ import ./station { Station }
 const min_slack = 1e-9
 const max_slack = 1e-3
 
-pub type Profile { end: Station, reach: F64, min_width: F64 }
+pub type Profile { end: Station, pub readonly reach: F64, min_width: F64 }
 
 pub fn Profile.ending_at(end: Station, taper: F64, min_width: F64) -> Profile {
   Profile { end, reach: min(taper, end.distance_from_start() / 2.0), min_width }

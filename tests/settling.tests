@@ -1,10 +1,9 @@
 // The rules that hold for any stroke at all.
-import ink { Point, Stroke }
+import ink { Options, Point, Sample, Stroke }
 import ./hand { Move, distance_to_path, ink_of, scribble, shaken, stroke_of, through }
 
-test "batching and frames change nothing" (moves: List<Move>, sizes: List<u8>) {
-  samples = scribble(moves)
-  var stroke = Stroke.new(), returned = List<Point>(), done = 0
+fn expect_batching_ignored(samples: [Sample], sizes: [u8], options: Options) {
+  var stroke = Stroke.new(options), returned = List<Point>(), done = 0
   for size in sizes {
     batch = samples[done..].first_items(Int(size) % 9)
     returned.append(stroke.add(batch))
@@ -13,10 +12,15 @@ test "batching and frames change nothing" (moves: List<Move>, sizes: List<u8>) {
   }
 
   returned.append(stroke.add(samples[done..]))
-  whole = stroke_of(samples)
+  whole = stroke_of(samples, options)
   expect returned == whole.settled and stroke.settled == whole.settled
   expect stroke.finish() == whole.finish()
   expect stroke.finish()[..returned.size] == returned
+}
+
+test "batching and frames change nothing" (moves: List<Move>, sizes: List<u8>, taper: u8) {
+  expect_batching_ignored(scribble(moves), sizes, Options {})
+  expect_batching_ignored(scribble(moves), sizes, Options { taper: F64(taper) + 0.5 })
 }
 
 test "the ink starts and ends at the pen, and stays near its path" (moves: List<Move>) {
@@ -44,7 +48,23 @@ test "the tail reaches the pen, and the settled ink keeps up" {
   }
 }
 
+test "a taper holds ink back by just its own length, once the reach is known" {
+  taper = each(0.5, 11.0, 99.5)
+  var stroke = Stroke.new(Options { taper }), blunt = Stroke.new()
+  for sample in through([(0.0, 0.0), (300.0, 0.0)], 200.0) {
+    _ = stroke.add([sample])
+    _ = blunt.add([sample])
+    sure = blunt.settled.last()?.x else 0.0
+    clear = blunt.settled.filter(point => sure >= 2.0 * taper and sure - point.x >= taper)
+    expect stroke.settled.last()?.x == clear.last()?.x
+
+    preview = stroke.preview(sample.time)
+    expect stroke.finish() == stroke.settled + preview.tail[..preview.tail.size - preview.predicted]
+  }
+}
+
 test "a pen that trembles on one spot doesn't grow the tail without end" {
   samples = shaken(through([(0.0, 0.0), (1.0, 0.0)], 0.05), 2.0)
   expect samples.size > 2000 and stroke_of(samples).preview(1h).tail.size < 400
+  expect stroke_of(samples, Options { taper: 10.0 }).preview(1h).tail.size < 400
 }

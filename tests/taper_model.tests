@@ -107,6 +107,13 @@ test "so it is with any options" (moves: List<Move>, taper: Length, options: Opt
   expect_as_modeled(scribble(moves), taper)
 }
 
+test "no point settles too soon, wherever the pen lifts" (seed: Int, quarters: u8) {
+  samples = shaken(walk([(0.0, 0.0), (70.0, 0.0), (60.0, 0.0), (60.0, 50.0)]), 2.0, seed)
+  for count in 1..=samples.size {
+    expect_as_modeled(samples[..count], (F64(quarters) + 1.0) / 4.0)
+  }
+}
+
 test "a trembling rest counts for the ink that it leaves" {
   samples = shaken(held(walk([(0.0, 0.0), (100.0, 0.0)])), each(0.3, 2.0, 4.0))
   expect_as_modeled(samples, each(3.0, 10.0, 80.0, 1e12))
