@@ -18,6 +18,7 @@ import ./src/prediction
 import ./src/rectangle
 import ./src/shape
 import ./src/taper { Taper }
+import ./src/thinning
 import ./src/tracer { Tracer }
 import ./src/triangle
 
@@ -62,9 +63,12 @@ pub type Stroke {
 }
   // The ink depends only on the options and the samples, and not on how those were batched.
   claim identical(
-    tracer.replay(@options, @samples),
+    tracer.replay(without_taper(@options), @samples),
     some(tracer.Replay { tracer: @tracer, settled: @taper.ink }),
   )
+
+  claim @taper.is_replayable(@settled, @options)
+  claim @taper.agrees_with(@settled, @options)
 
   // The same goes for the pause, whose search relies on the samples being in order.
   claim pen.is_in_order(@samples)
@@ -83,12 +87,15 @@ pub fn Stroke.new(options: Options = Options {}) -> Stroke {
   Stroke {
     options,
     samples: [],
-    tracer: Tracer.new(options),
+    tracer: Tracer.new(without_taper(options)),
     taper: Taper.new(),
     checkpoint: pause.Checkpoint.new(),
     settled: [],
   }
 }
+
+// The tracer isn't told of the taper, so its ink, and any shape that fits it, can't depend on one.
+fn without_taper(options: Options) -> Options { Options { ..options, taper: none } }
 
 // Adds a batch of samples, and returns the points that have newly settled. If any sample is bad,
 // the whole batch is refused and the stroke is left as it was.
@@ -116,7 +123,11 @@ pub fn Stroke.add(edit self, batch: [Sample]) -> List<Point> fails BadSample {
   for sample in batch {
     @samples.push(sample)
     @checkpoint.keep_up(@samples, @options)
-    for point in @tracer.follow(sample) { @taper.extend(point, @options, edit @settled) }
+    for point in @tracer.follow(sample) {
+      invariant @taper.is_replayable(@settled, @options)
+
+      @taper.extend(point, @options, edit @settled)
+    }
   }
 
   copy @settled[already_settled..]
@@ -168,11 +179,15 @@ pub fn Stroke.finish(self) -> List<Point> {
   claim result.size >= @settled.size and identical(result[..@settled.size], @settled)
   claim if @samples.first() is some(first) { pen.starts_at(result, first.position()) }
   claim if @samples.last() is some(last) { pen.ends_at(result, last.position()) }
+  claim thinning.keeps_all(result, @untapered(), @options.min_width)
+  claim if @options.taper is none { identical(result, @untapered()) }
   claim prediction.tip never called
   claim never panics
   claim terminates
 
-  @settled + @remainder()
+  tail = @remainder()
+  proof taper.completes(@taper, @settled, @tracer.remainder(), tail, @options)
+  @settled + tail
 }
 
 // The ink after the settled points, as it would be if the pen lifted now.

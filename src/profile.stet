@@ -2,6 +2,7 @@
 
 import ./pen { Point }
 import ./station { Station }
+import ./thinning { is_thinned }
 
 // These two are parts of the reach, and bound how far from it a point can be put by rounding alone.
 // The first allows for adding up the distance. The second keeps a thin point from standing in for a
@@ -28,6 +29,10 @@ fn Profile.from_end(self, station: Station) -> Measured {
 
 // Adds the station's point to `points` at its tapered width, after any that are needed on the way.
 pub fn Profile.draw_to(self, to: Station, previous: Station?, edit points: List<Point>) {
+  claim points.size > old points.size and identical(points[..old points.size], old points)
+  claim is_thinned(points[points.size - 1], to.point, @min_width)
+  claim if previous is none { points.size == old points.size + 1 }
+
   if previous is some(from) { @mark_reaches(from, to, edit points) }
   points.push(@thinned(to.point, min(from_start(to).distance, @from_end(to).distance)))
 }
