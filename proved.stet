@@ -1,7 +1,6 @@
 // This file is only here for its proofs. It has no "pub module" line, so the package's users can't
 // import it.
 import ./ink { Options, Stroke }
-import ./src/pause
 import ./src/thinning
 
 // `add` claims that a stroke's samples are just its batches joined together. So this compares two
@@ -34,8 +33,6 @@ pub proof fn offers_ignore_the_taper(one: Stroke, other: Stroke, now: Duration) 
   require identical(one.samples, other.samples)
 
   claim identical(one.preview(now).offer, other.preview(now).offer)
-
-  pause.taper_is_ignored(one.samples, now, one.options, other.options)
 }
 
 pub proof fn a_taper_only_thins(tapered: Stroke, blunt: Stroke) {

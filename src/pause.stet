@@ -111,13 +111,3 @@ proof fn spot_stays_until_left(
 
   if to > from + 1 { spot_stays_until_left(samples, from, to - 1, spot, options) }
 }
-
-pub proof fn taper_is_ignored(samples: [Sample], now: Duration, one: Options, other: Options) {
-  require identical(other, Options { ..one, taper: other.taper })
-  claim identical(spot_after(samples, one), spot_after(samples, other))
-  claim has_paused(samples, now, one) == has_paused(samples, now, other)
-
-  if not samples.is_empty() {
-    taper_is_ignored(samples[..samples.size - 1], now, one, other)
-  }
-}

@@ -78,9 +78,7 @@ pub fn Taper.remainder(self, rest: [Point], options: Options) -> List<Point> {
     invariant keeps_all(points, held[..at], options.min_width)
     invariant end_alike(points, held[..at]) and (@released > 0 or start_alike(points, held[..at]))
 
-    spec before = points
     whole.draw_to(next, stations.get(at - 1) else @last_released, edit points)
-    proof thinning.keeps_one_more(before, points, held[..=at], options.min_width)
   }
 
   points
@@ -112,7 +110,6 @@ pub proof fn completes(
   done = taper.ink[..taper.released]
   held = taper.ink[taper.released..] + rest
   thinning.keeps_both(settled, done, tail, held, options.min_width)
-  prove identical(done + held, taper.ink + rest)
 }
 
 // Whether the tail stands for the ink that's held back, and then `rest`.

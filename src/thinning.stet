@@ -41,8 +41,6 @@ pub proof fn keeps_one_more(before: [Point], after: [Point], ink: [Point], min_w
 
   if not keeps_all(before, ink[..ink.size - 1], min_width) { return }
   keeps_both(before, ink[..ink.size - 1], after[before.size..], ink[ink.size - 1..], min_width)
-  prove identical(before + after[before.size..], after)
-  prove identical(ink[..ink.size - 1] + ink[ink.size - 1..], ink)
 }
 
 pub proof fn keeps_both(
@@ -57,14 +55,9 @@ pub proof fn keeps_both(
 
   if more.is_empty() { return }
   earlier = more[..more.size - 1]
-  prove identical((points + more)[..points.size + more.size - 1], points + earlier)
   if keeps_all(earlier, more_ink, min_width) {
     keeps_both(points, ink, earlier, more_ink, min_width)
   } else {
     keeps_both(points, ink, earlier, more_ink[..more_ink.size - 1], min_width)
-    prove identical(
-      (ink + more_ink)[..ink.size + more_ink.size - 1],
-      ink + more_ink[..more_ink.size - 1],
-    )
   }
 }
