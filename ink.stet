@@ -123,11 +123,7 @@ pub fn Stroke.add(edit self, batch: [Sample]) -> List<Point> fails BadSample {
   for sample in batch {
     @samples.push(sample)
     @checkpoint.keep_up(@samples, @options)
-    for point in @tracer.follow(sample) {
-      invariant @taper.is_replayable(@settled, @options)
-
-      @taper.extend(point, @options, edit @settled)
-    }
+    @taper.follow(@tracer.follow(sample), @options, edit @settled)
   }
 
   copy @settled[already_settled..]

@@ -20,8 +20,16 @@ pub type Taper {
 
 pub fn Taper.new() -> Taper { Taper {} }
 
-// Takes the tracer's next settled point, and adds to `settled` any whose taper is now known.
-pub fn Taper.extend(edit self, point: Point, options: Options, edit settled: List<Point>) {
+// Takes the tracer's newly settled points, and adds to `settled` any whose taper is now known.
+pub fn Taper.follow(edit self, points: [Point], options: Options, edit settled: List<Point>) {
+  proved require @agrees_with(settled, options), @is_replayable(settled, options)
+  claim @agrees_with(settled, options) and @is_replayable(settled, options)
+  claim identical(@ink, old @ink + points)
+
+  for point in points { @extend(point, options, edit settled) }
+}
+
+fn Taper.extend(edit self, point: Point, options: Options, edit settled: List<Point>) {
   spec agreed = (old self).agrees_with(old settled, options)
 
   claim if agreed { @agrees_with(settled, options) }
