@@ -18,8 +18,11 @@ fn expect_batching_ignored(samples: [Sample], sizes: [u8], options: Options) {
   expect stroke.finish()[..returned.size] == returned
 }
 
-test "batching and frames change nothing" (moves: List<Move>, sizes: List<u8>, taper: u8) {
+test "batching and frames change nothing" (moves: List<Move>, sizes: List<u8>) {
   expect_batching_ignored(scribble(moves), sizes, Options {})
+}
+
+test "nor do they with a taper" (moves: List<Move>, sizes: List<u8>, taper: u8) {
   expect_batching_ignored(scribble(moves), sizes, Options { taper: F64(taper) + 0.5 })
 }
 
