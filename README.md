@@ -1,6 +1,6 @@
 # ink
 
-A Stet package that turns shaky pen samples into steady ink, for drawing and signature programs. It smooths more at low speed, keeps sharp corners, predicts a short tip, and offers a line, a circle, an ellipse, a rectangle or a triangle when the pen holds still. It reads no clock and draws nothing itself.
+A Stet package that turns shaky pen samples into steady ink, for drawing and signature programs. It smooths more at low speed, keeps sharp corners, predicts a short tip, can taper the ends, and offers a line, a circle, an ellipse, a rectangle or a triangle when the pen holds still. It reads no clock and draws nothing itself.
 
 Add it to your program with `stet add PATH/TO/THIS/FOLDER pen/ink`.
 
@@ -39,6 +39,7 @@ A sample from far in the future is accepted. It looks like the end of a long sil
 | Option | Default | Meaning |
 |-|-|-|
 | `min_width`, `max_width` | 1, 4 | The width at no pressure and at full pressure |
+| `taper` | `none` | How far along the ink each end thins out, down to `min_width`. See [Tapers](#tapers). |
 | `smoothing` | 12 | How far around each point a slow stroke is averaged. Lower it for tiny writing. |
 | `prediction` | 16ms | How far past the last sample the tip looks. `0s` turns it off. |
 | `max_tip_length` | 24 | The longest that the tip gets |
@@ -49,7 +50,16 @@ A sample from far in the future is accepted. It looks like the end of a long sil
 
 Lengths are in your samples' units, and the defaults suit CSS pixels. Set them as in `Stroke.new(ink.Options { shape_tolerance: none })`. A length has to be from 1e-9 to 1e12, so `smoothing` can't be 0. A width has to be from 0 to 1e12, `min_width` can't be over `max_width`, and a delay can't be negative. Building an `Options` that breaks these rules panics, so check any that come from a user.
 
-A frame takes under a millisecond, however long the stroke is. During a pause, each preview also fits the whole stroke, which takes up to about 1 ms for 2,000 samples, and 0.1 s for 200,000.
+A frame takes under a millisecond, however long the stroke is, unless `taper` is very long (see Limits). During a pause, each preview also fits the whole stroke, which takes up to about 1 ms for 2,000 samples, and 0.1 s for 200,000.
+
+## Tapers
+A mouse or a finger has no pressure, so its strokes have blunt ends. `ink.Options { taper: 10.0 }` thins them as a pen would. Pass a pressure above 0, or the ink is at `min_width` already.
+
+- The **reach** is `taper`, or half the ink's length if that's less, so a short dash has its full width in the middle. A tap is unchanged.
+- A point at distance d from the nearer end, within the reach, has the width `min_width` + (w − `min_width`) × d / reach, where w is its untapered width. Distances are along the ink, and a trembling rest counts for whatever ink it leaves.
+- If no point lies at the reach from an end, one is added there, so that a quick stroke isn't thin all along.
+- A preview is tapered as if the pen had lifted at the latest sample, and its predicted tip is as thin as that end. Offers aren't tapered.
+- Settled points still never change, so each waits for a further `taper` of ink, and none settles until the stroke is over twice that long. They're in the preview's tail until then.
 
 ## Shapes
 | Kind | Its `shape` has | Its `points` |
@@ -87,7 +97,7 @@ No rule can always tell what a small or sloppy figure meant. These counts are of
 
 - **So may a sloppy one.** With corners that are off by up to 4 along each axis, all 100 larger boxes and triangles are found. At 8, it's 79 boxes and 85 triangles.
 - **The fit can miss a shape that's only just within the tolerance,** since it tries one of each kind. A figure 200 wide whose outline wanders by 3 along each axis is found all 100 times. At 5, it's 94 boxes, 73 triangles and 83 ovals. Thin triangles and ovals are missed sooner.
-- **A small figure fits several kinds.** If its own isn't allowed, it can get another. A square of 50 fits a circle, a circle up to 58 wide fits a square, and one up to 39 wide fits a triangle. A lower `shape_tolerance` tells them apart.
+- **A small figure fits several kinds.** A side or a corner counts as drawn if all of it is within the tolerance of the ink. So if a figure's own kind isn't allowed, it can get another. A square of 50 fits a circle, a circle up to 58 wide fits a square, and one up to 39 wide fits a triangle. A lower `shape_tolerance` tells them apart.
 - **A near tie can flicker during a hold,** since each preview chooses afresh, and a trembling pen moves the end of the ink. A silent pen's offer never changes. With a tremor of 1.5, each of these can change over 80 times in five seconds, and is steady just outside its range.
   - A square of 50 that's rounded 49% to 52% of the way to a circle changes between the two.
   - An oval 80 wide, and 1.245 to 1.255 times as long, changes between a circle and an ellipse.
@@ -95,10 +105,12 @@ No rule can always tell what a small or sloppy figure meant. These counts are of
 
 An ellipse's preview can take over 4 ms for 2,000 samples if those are very sparse: 150 or more laps of at most 13 samples each, or an oval thousands of units wide whose samples are hundreds apart. The slowest that was found, with four samples a lap, takes about 13 ms, and 1.3 s for 200,000 samples.
 
+A preview's tail has all the ink that a taper could still change, which is the whole stroke if `taper` is half its length or more. That costs up to 1 ms for each 30,000 points, or about 13 ms for 200,000 scattered samples, and you have to paint them on each frame. Adding samples stays fast.
+
 A contrived hold can be slow, if a huge number of samples come within one hold time and each only just misses being still, in a direction of its own. With 100,000 on a circle of radius 3 and then 100,000 on one of radius 1.001, all at one time, adding them takes about a second. At 1.000001 it takes 12 s, and a nearer miss can take longer.
 
 ## The demo
-demo/main.stet draws seven shaky strokes, and prints a picture of them before, during and after.
+demo/main.stet draws seven shaky strokes, and prints a picture of them before, during and after. Its last two rows show them as a mouse would draw them, blunt and tapered.
 
     stet build demo/main.stet -o tmp/demo && tmp/demo > tmp/ink.svg
 
@@ -113,11 +125,14 @@ demo/main.stet draws seven shaky strokes, and prints a picture of them before, d
 - Throughout a pause, every preview offers whatever shape the fit finds. So an offer stays until the pause ends, or the fit finds none. That it finds the shapes that it should is only tested.
 - An offer is always of a kind that's in `shape_kinds`.
 - For the same samples and ink, allowing more kinds never turns an offer into none. That the kinds don't affect the ink is only tested.
+- The offer is bit-for-bit the same with any taper or none.
+- A tapered finished stroke has every point of the untapered one, in order and in the same place. None of them is widened or taken below `min_width`, provided that it wasn't below it already. That it never is, and that no width is NaN, is only tested.
+- With no taper, tapering leaves the finished stroke as it is.
 
-The proofs don't say where the ink goes between its ends, how wide it is, which flaw a refusal names, which kind wins, or that any shape ever fits or any tip is given.
+The proofs don't say where the ink goes between its ends, how wide it is, how much a taper thins it, which points a taper adds, which flaw a refusal names, which kind wins, or that any shape ever fits or any tip is given.
 
 ## What's checked on every call
-A shape, leveled or not, is only offered if every sample and every point of the ink is within the tolerance of both its `shape` and the lines through its `points`. A rectangle or a triangle also needs every part of its sides to be that near the ink, and every part of the ink that near them. It's proved that no offer skips these checks. The distance formulas and the walk along both paths that they use are only tested, against separate ones.
+A shape, leveled or not, is only offered if every sample and every point of the untapered ink is within the tolerance of both its `shape` and the lines through its `points`. A rectangle or a triangle also needs every part of its sides to be that near the ink, and every part of the ink that near them. It's proved that no offer skips these checks. The distance formulas and the walk along both paths that they use are only tested, against separate ones.
 
 ## What's only tested
 These are tested on generated strokes, with any options. The lengths allow for the rounding of the coordinates, which is under 1e-15 of the largest.
@@ -125,6 +140,7 @@ These are tested on generated strokes, with any options. The lengths allow for t
 - The ink passes every sample in order, within a third of `smoothing`, so no larger spike or loop is lost.
 - The tip is no longer than `max_tip_length`.
 - Every point is finite, and its width is in range.
+- A taper's widths, and the two points at most that it adds, match a slow model of its rules, to about a billionth (tests/taper_model.tests).
 
 These are tested on examples, or on generated strokes with most options left at their defaults.
 - The ink covers the whole of an offered shape, and keeps within the tolerance between its own points too.
@@ -134,6 +150,7 @@ These are tested on examples, or on generated strokes with most options left at 
 - A preview during a pause takes under 4 ms for 2,000 samples, and under a second for 200,000, apart from the limit above (test/long_figures.stet).
 - A trembling rest barely changes a line's or a circle's place or width, wherever it is and however long.
 - A hold of 200,000 samples takes a fraction of a second to add, even if they share a time, apart from the limit above (test/long_hold.stet).
+- A taper holds ink back by no more than its rules say, and never makes adding samples slow (test/long_taper.stet).
 - Slow strokes are smoothed more, within the limits above, even if the pen jitters or only reports whole units.
 - The tip is near where the pen goes next, even on a coarse clock or at the start of a jittery stroke.
 - A turn just over the angles in NOTES.md stays sharp, and one just under is rounded.
