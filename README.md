@@ -118,18 +118,18 @@ demo/main.stet draws seven shaky strokes, and prints a picture of them before, d
 - No call panics, and `add`, `preview` and `finish` always come to an end, whatever the samples or time, and with any valid options. Running out of memory isn't covered.
 - Settled points never change. `add` only appends to them, returns exactly what it appended, and the finished stroke begins with them.
 - The same samples and options give bit-for-bit the same settled points, finished stroke and offer at a given time, however they're batched and whenever you preview (proved.stet).
-- Neither `add` nor `finish` runs the predictor, and the finished stroke is exactly the settled points and then the tail without its predicted points.
+- The finished stroke is exactly the settled points and then the preview's tail, without its predicted points. Neither `add` nor `finish` predicts anything.
 - The finished stroke starts exactly at the first sample, and ends exactly at the last.
 - A batch is refused exactly when it has a bad sample. The stroke is then unchanged, and the failure has the index of the first bad one.
 - A shape is only offered during a pause. One begins when the pen is still: it has been within `still_radius` of its latest sample for the hold time, and silence counts as staying put. It lasts until a sample lands more than twice `still_radius` from where the pen was last still.
-- Throughout a pause, every preview offers whatever shape the fit finds. So an offer stays until the pause ends, or the fit finds none. That it finds the shapes that it should is only tested.
+- Throughout a pause, every preview looks for a shape afresh, and offers the one that it finds. Finding one is only tested. So it isn't proved that an offer stays, or stays the same, while more samples come.
 - An offer is always of a kind that's in `shape_kinds`.
 - For the same samples and ink, allowing more kinds never turns an offer into none. That the kinds don't affect the ink is only tested.
 - The offer is bit-for-bit the same with any taper or none.
-- A tapered finished stroke has every point of the untapered one, in order and in the same place. None of them is widened or taken below `min_width`, provided that it wasn't below it already. That it never is, and that no width is NaN, is only tested.
-- With no taper, tapering leaves the finished stroke as it is.
+- A taper never moves, drops or reorders a point of the finished stroke, never widens one, and never takes one below `min_width`. This assumes that widths are in range without a taper, and are never NaN, which is only tested.
+- With no taper, no point of the finished stroke is thinned or added for one.
 
-The proofs don't say where the ink goes between its ends, how wide it is, how much a taper thins it, which points a taper adds, which flaw a refusal names, which kind wins, or that any shape ever fits or any tip is given.
+The proofs don't say where the ink goes between its ends, how soon it settles, or how wide it or an offer is. They don't say how much a taper thins it, or limit the number, place or width of the points that a taper adds. Nor do they say which flaw a refusal names, which kind wins, or that any shape or tip is ever given.
 
 ## What's checked on every call
 A shape, leveled or not, is only offered if every sample and every point of the untapered ink is within the tolerance of both its `shape` and the lines through its `points`. A rectangle or a triangle also needs every part of its sides to be that near the ink, and every part of the ink that near them. It's proved that no offer skips these checks. The distance formulas and the walk along both paths that they use are only tested, against separate ones.
