@@ -12,7 +12,7 @@ Unless it says otherwise, each input has the default options, and its path is wa
 - What it did: no offer. The same figure begun at x = 650 or 750 is offered.
 - With a 5 s hold at a tremor of 1, previewed after each sample, the offer comes or goes 74 times, and is missing from 294 of the last 440 frames. Rule 8 says that it stays until the pause ends or no shape fits.
 - The box (700,0), (3000,0), (3000,20), (0,20), (0,0), (700,0) gets no offer either, though it does from x = 600 or 800.
-- Over 100 starting places, an exact triangle 2000 by 20 is missed 11 times, a box 3800 by 20 is missed 10 times, and a box 2500 by 20 that's drawn twice around 9 times. No miss was seen in a figure less than 75 times as long as it's wide, unless part of it was retraced 100 times or more.
+- Over 100 starting places, an exact triangle 2000 by 20 is missed 11 times, a box 3800 by 20 is missed 10 times, and a box 2500 by 20 that's drawn twice around 9 times. Without a rest, no exact figure was missed that's less than 75 times as long as it's wide, unless part of it was retraced 100 times or more.
 
 **2. An offer keeps changing width while a shaky hand holds still.**
 - Input: the path (0,0), (100,0) at pressure 0.2, and then a hold at pressure 1 with a tremor of 2.5. A line is offered from half a second into the hold, without a break.
@@ -20,6 +20,7 @@ Unless it says otherwise, each input has the default options, and its path is wa
 - What it did: the width is 2.2 after 1 s, 2.7 after 5 s, 3.1 after 10 s and 3.6 after 30 s. A circle of radius 30 goes from 1.6 to 2.7 in 10 s.
 - README.md's advice for a wide tremor doesn't help. With `still_radius` 5, the width is 3.0 after 10 s. With a tremor of 3, `still_radius` 6 and `shape_tolerance` 9, it's 3.4.
 - It can happen with less of a tremor, but slowly: at 1.8, a line 200 long reaches 2.2 in a minute.
+- A long rest can change the shape too. At a tremor of 2.6 (8 and 9 Hz, 125 samples a second), a circle 50 across begins to flicker to a rectangle after 24 s. A triangle 300 by 200 had no offer after 200,000 samples of a hold that jittered by 3 each way.
 - NOTES.md only leaves out doubling back within `still_radius`, which is less than README.md promises. But the package counts this pen as paused all along.
 
 ### For the owner to decide
