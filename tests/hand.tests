@@ -11,6 +11,11 @@ pub fn sample_at(spot: Spot, time: Duration) -> Sample {
   Sample { x: spot.x, y: spot.y, pressure: 0.5, time }
 }
 
+// Has just one sample at each spot.
+pub fn visiting(spots: [Spot], interval: Duration = 10ms) -> List<Sample> {
+  List.filled_by(spots.size, at => sample_at(spots[at], interval * at))
+}
+
 // Follows straight lines through the given places, at a speed in units a second. There's a sample
 // exactly at each place.
 pub fn through(places: [(F64, F64)], speed: F64, interval: Duration = 8ms) -> List<Sample> {
@@ -164,10 +169,13 @@ pub fn rounding(samples: [Sample]) -> F64 {
 }
 
 // The angle in degrees that the ink turns through at each of its points.
-pub fn turns(points: [Point]) -> List<F64> {
+pub fn turns(points: [Point]) -> List<F64> { signed_turns(points).map(turn => turn.abs()) }
+
+// A turn from the x axis toward the y axis is positive.
+pub fn signed_turns(points: [Point]) -> List<F64> {
   List.filled_by(points.size - 2, at => {
     arriving = points[at + 1].position() - points[at].position()
     leaving = points[at + 2].position() - points[at + 1].position()
-    arriving.cross(leaving).abs().atan2(arriving.dot(leaving)).to_degrees()
+    arriving.cross(leaving).atan2(arriving.dot(leaving)).to_degrees()
   })
 }
