@@ -1,10 +1,12 @@
 // A simulated hand, and ways to measure what it drew.
 import ink { Kind, Offer, Options, Point, Sample, Stroke }
 import math { tau }
-import random
+import random { Rng }
 import vectors { Vec2, vec2 }
 
 pub type Spot = Vec2<F64>
+
+pub fn between(edit rng: Rng, low: F64, high: F64) -> F64 { low + (high - low) * rng.float() }
 
 // A sample of medium pressure.
 pub fn sample_at(spot: Spot, time: Duration) -> Sample {

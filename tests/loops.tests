@@ -1,8 +1,11 @@
 // A smooth curve gets no dent or corner that wasn't drawn.
 import ink { Options, Sample }
 import math { tau }
+import random { Rng }
 import vectors { vec2 }
-import ./hand { Spot, around, ink_of, signed_turns, visiting }
+import ./hand {
+  Spot, around, between, ink_of, scaled, shaken, signed_turns, turned, turns, visiting,
+}
 
 // Four loops, like "eeee".
 fn cursive(height: F64, steps: Int) -> List<Spot> {
@@ -42,4 +45,55 @@ test "a ring that's about as wide as the smoothing isn't jagged" {
 
 test "a small loop in a line stays round" {
   expect stays_smooth(visiting(looped_line(10.0, each(20, 24, 32))))
+}
+
+// The least size that README.md promises for each, by its height or where it's narrowest.
+table Figure | least_size: F64 {
+  writing    | 12.0
+  lone_loop  | 9.0
+  ring       | 9.0
+  oval       | 10.0
+  bend       | 9.0
+}
+
+// Goes either way around, at any tilt and pace, with 24 samples or more to a loop.
+fn Figure.drawn(self, edit rng: Rng, size: F64) -> List<Sample> {
+  steps = 24 + rng.below(140)
+  laps = 1 + rng.below(3)
+  spots = match self {
+    :writing => cursive(size, steps)
+    :lone_loop => looped_line(size, steps)
+    :ring => around(size / 2.0, F64(laps), laps * steps).map(at => at.position())
+    :oval => around(size / 2.0, F64(laps), 2 * laps * steps).map(at => vec2(at.x, 2.0 * at.y))
+    :bend => bent_line(size / 2.0, between(edit rng, 0.0, tau / 2.0), steps)
+  }
+
+  mirror = vec2(1.0, if rng.below(2) == 0 { 1.0 } else { -1.0 })
+  samples = visiting(spots.map(spot => spot.times(mirror)), 1ms * (1 + rng.below(40)))
+  turned(samples, between(edit rng, 0.0, 360.0))
+}
+
+// Two straight sides that are joined by an arc.
+fn bent_line(radius: F64, angle: F64, steps: Int) -> List<Spot> {
+  List.filled_by(2 * steps, step => {
+    along = tau * (F64(step) / F64(steps) - 0.75)
+    turn = along.clamp(0.0, angle)
+    (vec2(turn.sin(), -turn.cos()) + vec2(turn.cos(), turn.sin()) * (along - turn)) * radius
+  })
+}
+
+test "any smooth curve stays smooth, and bends the way that the pen did" (
+  figure: Figure,
+  seed: u32,
+) {
+  var rng = random.new(seed)
+  size = figure.least_size * (1.0 + 2.0 * rng.float().powi(3))
+  zoom = between(edit rng, 0.5, 3.0)
+  samples = scaled(figure.drawn(edit rng, size), zoom)
+  expect stays_smooth(samples, options: Options { smoothing: 12.0 * zoom })
+}
+
+test "a jittery pen's small loop gets no corner either" {
+  samples = shaken(visiting(looped_line(each(9.0, 10.0), 24)), 0.5, seed: each(0..20))
+  expect turns(ink_of(samples)).all(turn => turn <= 45.0)
 }

@@ -3,9 +3,7 @@ import ink { Kind, Options, Sample }
 import math { pi, tau }
 import random { Rng }
 import vectors { vec2 }
-import ./hand { box, offer_for, oval, sample_at, turned, walk, with_tremor }
-
-fn between(edit rng: Rng, low: F64, high: F64) -> F64 { low + (high - low) * rng.float() }
+import ./hand { between, box, offer_for, oval, sample_at, turned, walk, with_tremor }
 
 // Walks around the corners, and misses each by up to the slip in x and in y.
 fn polygon(edit rng: Rng, corners: [(F64, F64)], slip: F64) -> List<Sample> {
