@@ -27,6 +27,7 @@ None.
 - A fast pen's corner can fall between two samples, which then show two gentler turns. So from about 500 units a second at 125 samples a second, a right angle may be rounded. A jitter of 1 also hides about one right angle in 50.
 - Corners and small writing win over a large tremor, which looks like them. To steady one, the caller raises `smoothing`.
 - Smoothing is halved at a speed of one `smoothing` length in 40 ms, which is 300 units a second by default.
+- That speed leaves out a tremor. It goes by the pen's straight distance, or by the path of a point that's towed an eighth of `smoothing` behind the pen, if that's longer. So going around a small loop counts as moving.
 - Points settle by distance and not by time, about two `smoothing` lengths behind the pen. So the tail stays provisional while the pen rests.
 - A taper holds each point back for a further `taper` of ink. Nothing settles until twice `taper` would have settled without one, since the reach can change until then.
 - Ink points don't match samples one for one. Samples closer together than a twelfth of `smoothing` are merged, keeping the hardest pressure. So are those of a pen that jitters back over its own path, within a third of `smoothing`. Sparse ones get points on a curve between them.

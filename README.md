@@ -78,10 +78,10 @@ If several allowed kinds fit, a line wins, and otherwise the one that's nearest 
 The defaults suit a tremor of up to about 1.4 units each way. These figures are for a simulated one of 8 to 9 Hz along both axes, whose height is how far it goes each way (tests/tremor.tests).
 
 - **A large tremor is taken for small writing, and sooner in a slower line.** Its swings are then kept as kinks, or turns of over 60°. A `smoothing` of 24 steadies a height of 3 at 20 units a second, but rounds small writing more.
-  - At a height of 2 and 20 units a second, a line's middle keeps under 15% of its wobble, and has no kinks. Its ends typically have 2 to 6, within about 4 units of them. Depending on where in a swing the pen lands and lifts, there can be none, or a dozen within 8 units.
-  - At a height of 2.5 and that speed, a line 400 long has about 300 kinks.
-  - At a height of 2 and 5 units a second, it has about 1,800.
-  - At a height of 3 and 20 units a second, it keeps about three quarters of its wobble, which is worse than the half or so that's kept at 100 units a second.
+  - At a height of 2 and 20 units a second, a line's middle keeps under 15% of its wobble, and has no kinks. Its ends typically have one, within 3 units of them. Depending on where in a swing the pen lands and lifts, there can be none, or six.
+  - At a height of 2.5 and that speed, a line 400 long has about 200 kinks.
+  - At a height of 2 and 5 units a second, it has about 45.
+  - At a height of 3 and 20 units a second, it keeps about 70% of its wobble, which is worse than the 60% that's kept at 100 units a second.
 - **A wide tremor delays an offer, or prevents it.** A pause can only begin at a moment when the latest sample is within `still_radius` of the whole swing. With the default, an offer is under 0.2 s late up to a height of 2. From about 2.5 it can be seconds late or never come, depending on where the samples fall in the swing, and from 2.9 it never comes. Once it has come, it stays. For a wider tremor, set `still_radius` to twice the height. `shape_tolerance` has to be three times the height, or the offer flickers, since a line ends level with the latest sample.
 
 No rule can always tell what a small or sloppy figure meant. These counts are of 100 simulated figures that are offered as their own kind, with the default options (tests/limits.tests). The others get another kind, or no offer.
@@ -92,12 +92,12 @@ No rule can always tell what a small or sloppy figure meant. These counts are of
   |-|-|-|
   | Box, by its sides | 80 at 16 to 20 | at 20 to 25 |
   | Triangle, by its sides | 84 at 20 to 25 | at 25 to 30 |
-  | Circle, by its diameter | 62 at 16 to 20 | at 25 to 30 |
+  | Circle, by its diameter | 69 at 16 to 20 | at 25 to 30 |
   | Oval, by its short diameter | 89 at 16 to 20 | at 20 to 25 |
 
 - **So may a sloppy one.** With corners that are off by up to 4 along each axis, all 100 larger boxes and triangles are found. At 8, it's 79 boxes and 85 triangles.
 - **The fit can miss a shape that's only just within the tolerance,** since it tries one of each kind. A figure 200 wide whose outline wanders by 3 along each axis is found all 100 times. At 5, it's 94 boxes, 73 triangles and 83 ovals. Thin triangles and ovals are missed sooner.
-- **A small figure fits several kinds.** A side or a corner counts as drawn if all of it is within the tolerance of the ink. So if a figure's own kind isn't allowed, it can get another. A square of 50 fits a circle, a circle up to 58 wide fits a square, and one up to 39 wide fits a triangle. A lower `shape_tolerance` tells them apart.
+- **A small figure fits several kinds.** A side or a corner counts as drawn if all of it is within the tolerance of the ink. So if a figure's own kind isn't allowed, it can get another. A square of 50 fits a circle, a circle up to 58 wide fits a square, and one up to 40 wide fits a triangle. A lower `shape_tolerance` tells them apart.
 - **A near tie can flicker during a hold,** since each preview chooses afresh, and a trembling pen moves the end of the ink. A silent pen's offer never changes. With a tremor of 1.5, each of these can change over 80 times in five seconds, and is steady just outside its range.
   - A square of 50 that's rounded 49% to 52% of the way to a circle changes between the two.
   - An oval 80 wide, and 1.245 to 1.255 times as long, changes between a circle and an ellipse.

@@ -3,6 +3,7 @@
 
 import ./disk { Disk }
 import ./pen { Position }
+import ./trailer { Trailer }
 
 // These two are parts of the smoothing radius. A sample says nothing new if it's within the first
 // of a knot, and every sample stays within the second of the knot that stands for it.
@@ -19,6 +20,7 @@ pub data Knot {
   time: Duration,
   // The length of the path from the start of the stroke.
   along: F64,
+  trailer: Trailer,
   // The ink passes exactly through a pinned knot, and isn't smoothed across it.
   is_pinned: Bool,
   // Holds every sample that the knot stands for.
@@ -31,6 +33,12 @@ pub table Way | step: Int {
 }
 
 pub fn Knot.distance_to(self, other: Knot) -> F64 { (other.position - @position).length() }
+
+// How far the pen got between two knots. The path's length would count a tremor, and the straight
+// distance alone would shrink again as the pen came around a loop.
+pub fn Knot.progress_to(self, other: Knot) -> F64 {
+  max(@distance_to(other), (other.trailer.traveled - @trailer.traveled).abs())
+}
 
 // Whether the last knot can stand for a sample at this position too. A jittery pen hops among the
 // knots around it, and if each hop made another, a slow stroke's arms would get nowhere. So the
@@ -56,13 +64,22 @@ pub fn arm_end(knots: [Knot], from: Size, way: Way, length: F64) -> Size {
   claim result < knots.size
   claim if way is :back { result <= from } else { result >= from }
 
+  start = knots[from].position
+  walk_until(knots, from, way, knot => (knot.position - start).length_squared() >= length * length)
+}
+
+// The index of the first knot that's far enough, or of a nearer one where an arm has to end.
+pub fn walk_until(knots: [Knot], from: Size, way: Way, is_far: pure fn(Knot) -> Bool) -> Size {
+  require from < knots.size
+  claim result < knots.size
+  claim if way is :back { result <= from } else { result >= from }
+
   var end: Size = from
   for _ in 0..max_arm_knots {
     next = end + way.step
     if not (0 <= next < knots.size) { break }
     end = next
-    offset = knots[end].position - knots[from].position
-    if knots[end].is_pinned or offset.length_squared() >= length * length { break }
+    if knots[end].is_pinned or is_far(knots[end]) { break }
   }
 
   end

@@ -1,7 +1,7 @@
 // Moves a knot to a weighted mean of the path around it. The mean looks as far ahead as it looks
 // back, so the ink doesn't lag, and it looks less far as the pen speeds up.
 
-import ./knots { Knot, arm_end, max_miss }
+import ./knots { Knot, max_miss, walk_until }
 import ./pen { Position, no_longer_than }
 
 // Smoothing is halved when the pen covers one smoothing radius in this time.
@@ -22,7 +22,10 @@ pub fn smoothed(knots: [Knot], at: Size, radius: F64) -> Knot {
   knot = knots[at]
   if knot.is_pinned { return knot }
 
-  around = knots[arm_end(knots, at, :back, radius)..=arm_end(knots, at, :ahead, radius)]
+  // Neighbors need about the same reach, or the one that's pulled in further makes a dent.
+  first = walk_until(knots, at, :back, other => knot.progress_to(other) >= radius)
+  last = walk_until(knots, at, :ahead, other => knot.progress_to(other) >= radius)
+  around = knots[first..=last]
   reach = reach_along(around, knot, radius)
 
   // Summing offsets from the knot keeps precision far from the origin.
@@ -52,8 +55,8 @@ fn reach_along(around: [Knot], knot: Knot, radius: F64) -> F64 {
   last = around[around.size - 1]
   path = last.along - first.along
 
-  // Speed comes from the straight distance, since a tremor makes a slow pen's path long.
-  progress = knot.distance_to(first) + knot.distance_to(last)
+  // Speed comes from progress, since a tremor makes a slow pen's path long.
+  progress = knot.progress_to(first) + knot.progress_to(last)
   if progress == 0.0 { return 0.0 }
   seconds = (last.time - first.time).float_seconds()
   slowness = seconds / (seconds + brisk_time.float_seconds() * progress / radius)

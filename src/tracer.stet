@@ -8,6 +8,7 @@ import ./knots { Knot, arm_end, can_merge, max_arm_knots }
 import ./options { Options }
 import ./pen { Point, Position, Sample, ends_at, starts_at }
 import ./smoothing
+import ./trailer { Trailer }
 
 pub type Tracer {
   options: Options,
@@ -70,9 +71,19 @@ fn Tracer.lift(edit self) -> List<Point> {
 fn Tracer.add_knot(edit self, sample: Sample) {
   position = sample.position()
   along = @knots.last().map(last => last.along + (position - last.position).length()) else 0.0
+  trailer = @knots.last()?.trailer.towed_to(position, @options.smoothing) else Trailer { position }
   is_pinned = @knots.is_empty()
   cover = Disk { center: position, radius: 0.0 }
-  knot = Knot { position, pressure: sample.pressure, time: sample.time, along, is_pinned, cover }
+  knot = Knot {
+    position,
+    pressure: sample.pressure,
+    time: sample.time,
+    along,
+    trailer,
+    is_pinned,
+    cover,
+  }
+
   @knots.push(knot)
   @stray = none
 }

@@ -10,7 +10,7 @@ test "limit: a small figure is often no shape, or another kind" {
     (Kind.rectangle, 20.0, 25.0, 100),
     (Kind.triangle, 20.0, 25.0, 84),
     (Kind.triangle, 25.0, 30.0, 100),
-    (Kind.circle, 8.0, 10.0, 62),
+    (Kind.circle, 8.0, 10.0, 69),
     (Kind.circle, 12.5, 15.0, 100),
     (Kind.ellipse, 8.0, 10.0, 89),
     (Kind.ellipse, 10.0, 12.5, 100),
@@ -42,7 +42,7 @@ test "limit: the fit can miss a figure that bows by most of the tolerance" {
 }
 
 test "limit: a small ring is within the tolerance of a polygon" {
-  (kind, widest) = each((Kind.rectangle, 58.0), (Kind.triangle, 39.0))
+  (kind, widest) = each((Kind.rectangle, 58.0), (Kind.triangle, 40.0))
   (width, is_offered) = each((widest, true), (widest + 1.0, false))
   offer = offer_for(oval(width / 2.0, width / 2.0), Options { shape_kinds: [kind] })
   expect (offer is not none) == is_offered
@@ -75,7 +75,7 @@ test "limit: a figure that's halfway between two kinds flickers between them" {
 }
 
 test "limit: so does an oval that's just long enough to beat a circle" {
-  expect changes_in_hold(oval(40.0 * 1.2515, 40.0)) > 80
+  expect changes_in_hold(oval(40.0 * 1.251, 40.0)) > 80
   for ratio in [1.245, 1.255] { expect changes_in_hold(oval(40.0 * ratio, 40.0)) == 0 }
 }
 

@@ -62,20 +62,19 @@ test "a tremor of 1 leaves no sharp turns, even at a slow line's ends" {
 
 test "limit: a tremor of 2 leaves a few sharp turns near a slow line's ends" {
   expect median_sharp_turns(1.4, 20.0) == 0
-  expect 2 <= median_sharp_turns(2.0, 20.0) <= 6
+  expect 1 <= median_sharp_turns(2.0, 20.0) <= 2
   distances = tremor_starts().flat_map(start => sharp_turns(2.0, 20.0, start))
-  expect largest(distances) < 8.0
-  expect distances.count(distance => distance < 4.5) > distances.size * 3 / 4
+  expect largest(distances) < 3.0
 }
 
 test "limit: a wider tremor or a slower line has sharp turns all along" {
-  expect 270 < median_sharp_turns(2.5, 20.0) < 330
-  expect 1700 < median_sharp_turns(2.0, 5.0) < 1900
+  expect 190 < median_sharp_turns(2.5, 20.0) < 230
+  expect 40 < median_sharp_turns(2.0, 5.0) < 50
 }
 
 test "limit: a tremor of 3 is taken for small writing, most of all in a slow line" {
   slow = trembling_line(3.0, 20.0)
-  expect 0.7 < wobble_kept(slow, 3.0) < 0.8 and 200 < kinks(slow) < 250
+  expect 0.65 < wobble_kept(slow, 3.0) < 0.75 and 150 < kinks(slow) < 200
 
   medium = trembling_line(3.0, 100.0)
   expect 0.45 < wobble_kept(medium, 3.0) < 0.6 and 0 < kinks(medium) < 15
