@@ -84,6 +84,20 @@ The defaults suit a tremor of up to about 1.4 units each way. These figures are 
   - At a height of 3 and 20 units a second, it keeps about 70% of its wobble, which is worse than the 60% that's kept at 100 units a second.
 - **A wide tremor delays an offer, or prevents it.** A pause can only begin at a moment when the latest sample is within `still_radius` of the whole swing. With the default, an offer is under 0.2 s late up to a height of 2. From about 2.5 it can be seconds late or never come, depending on where the samples fall in the swing, and from 2.9 it never comes. Once it has come, it stays. For a wider tremor, set `still_radius` to twice the height. `shape_tolerance` has to be three times the height, or the offer flickers, since a line ends level with the latest sample.
 
+Samples can't always tell a tight curve from a corner or a tremor. These sizes are for the default `smoothing`, and scale with it.
+
+- **A very small curve can get a dent or a corner.** A stroke counts as smooth here if it has no turn of over 45°, and turns against the pen by at most 20° in all. The counts are of 100 exact strokes, with 24 samples or more to a loop (tests/loops.tests).
+
+  | Curve | All are smooth from | At 10 | At 8 | At 6 |
+  |-|-|-|-|-|
+  | "eeee", by its height | 12 | 79 | 1 | 0 |
+  | A round loop in a line, by its diameter | 9 | 100 | 100 | 42 |
+  | A ring, by its diameter | 9 | 100 | 100 | 26 |
+  | An oval that's twice as long, by its width | 11 | 100 | 47 | 46 |
+  | A round bend between straight sides, by its diameter | 9 | 100 | 98 | 91 |
+
+  With a jitter of 0.5, none of 100 loops in a line gets a corner at 10 across, and 7 do at 8. A curve of any size can get one if its samples are so sparse that two in a row turn by 52° together.
+
 No rule can always tell what a small or sloppy figure meant. These counts are of 100 simulated figures that are offered as their own kind, with the default options (tests/limits.tests). The others get another kind, or no offer.
 
 - **A small figure may be missed.** A closed shape has to be over 16 across where it's narrowest. These have a tremor of 1, and corners that are off by up to 2.

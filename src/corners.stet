@@ -14,14 +14,32 @@ const min_degrees_when_small = 90.0
 // half as far.
 const min_sharpness = 0.8
 
+// If half of an arm points further than this from the whole of it, the arm has gone around a loop,
+// and its direction means nothing.
+const max_curl_degrees = 60.0
+
 // Whether the knot is the point of a sharp corner, judging by the path within `radius` of it.
 // Earlier corners have to be pinned already.
 pub fn is_corner(knots: [Knot], at: Size, radius: F64) -> Bool {
   require at < knots.size
 
+  if not is_abrupt(knots, at) { return false }
   slack = radius / 12.0
   turns_sharply(knots, at, radius, min_degrees, slack)
     or turns_sharply(knots, at, radius / 2.0, min_degrees_when_small, slack)
+}
+
+// A corner does most of its turning at one knot, or at two if its point fell between them. From
+// further off, a tight curve between straight sides looks just the same.
+fn is_abrupt(knots: [Knot], at: Size) -> Bool {
+  for (first, last) in [(at, at), (at - 1, at), (at, at + 1)] {
+    if not (0 < first <= last < knots.size - 1) { continue }
+    arriving = knots[first].position - knots[first - 1].position
+    leaving = knots[last + 1].position - knots[last].position
+    if angle_between(arriving, leaving) >= min_sharpness * min_degrees.to_radians() { return true }
+  }
+
+  false
 }
 
 fn turns_sharply(knots: [Knot], at: Size, arm_length: F64, degrees: F64, slack: F64) -> Bool {
@@ -30,7 +48,11 @@ fn turns_sharply(knots: [Knot], at: Size, arm_length: F64, degrees: F64, slack: 
   wide = Bend.of(knots, at, arm_length) else return false
   if wide.turn() < degrees.to_radians() { return false }
   close = Bend.of(knots, at, arm_length / 2.0) else return false
-  close.turn() >= min_sharpness * wide.turn() and wide.has_apex(knots, at, slack)
+  curl =
+    max(angle_between(close.arriving, wide.arriving), angle_between(close.leaving, wide.leaving))
+  curl <= max_curl_degrees.to_radians()
+    and close.turn() >= min_sharpness * wide.turn()
+    and wide.has_apex(knots, at, slack)
 }
 
 // The two arms of a knot: the indexes of their ends, and the pen's direction along each.
@@ -49,8 +71,10 @@ fn Bend.of(knots: [Knot], at: Size, length: F64) -> Bend? {
   Bend { first, last, arriving: try arriving.normalize(), leaving: try leaving.normalize() }
 }
 
-fn Bend.turn(self) -> F64 {
-  @arriving.cross(@leaving).abs().atan2(@arriving.dot(@leaving))
+fn Bend.turn(self) -> F64 { angle_between(@arriving, @leaving) }
+
+fn angle_between(one: Position, other: Position) -> F64 {
+  one.cross(other).abs().atan2(one.dot(other))
 }
 
 // Whether the knot is the one that sticks out furthest. Two neighbors can each find that the other

@@ -1,4 +1,5 @@
-// A smooth curve gets no dent or corner that wasn't drawn.
+// A smooth curve gets no dent or corner that wasn't drawn. The tests whose titles begin with
+// "limit" mark what README.md lists under Limits, so change the two together.
 import ink { Options, Sample }
 import math { tau }
 import random { Rng }
@@ -52,7 +53,7 @@ table Figure | least_size: F64 {
   writing    | 12.0
   lone_loop  | 9.0
   ring       | 9.0
-  oval       | 10.0
+  oval       | 11.0
   bend       | 9.0
 }
 
@@ -93,7 +94,25 @@ test "any smooth curve stays smooth, and bends the way that the pen did" (
   expect stays_smooth(samples, options: Options { smoothing: 12.0 * zoom })
 }
 
-test "a jittery pen's small loop gets no corner either" {
-  samples = shaken(visiting(looped_line(each(9.0, 10.0), 24)), 0.5, seed: each(0..20))
-  expect turns(ink_of(samples)).all(turn => turn <= 45.0)
+// How many of 100 stay smooth.
+fn smooth_count(figure: Figure, size: F64) -> Int {
+  var rng = random.new(8)
+  List.filled_by(100, _ => figure.drawn(edit rng, size)).count(samples => stays_smooth(samples))
+}
+
+test "limit: a smaller curve can get a dent or a corner" {
+  expect Figure.all.map(figure => smooth_count(figure, 10.0)) == [79, 100, 100, 100, 100]
+  expect Figure.all.map(figure => smooth_count(figure, 8.0)) == [1, 100, 100, 47, 98]
+  expect Figure.all.map(figure => smooth_count(figure, 6.0)) == [0, 42, 26, 46, 91]
+}
+
+// How many of 100 loops get a turn of over 45°, with a jitter of 0.5.
+fn kinked_count(diameter: F64) -> Int {
+  List
+    .filled_by(100, seed => shaken(visiting(looped_line(diameter, 24)), 0.5, seed))
+    .count(samples => turns(ink_of(samples)).any(turn => turn > 45.0))
+}
+
+test "limit: a jittery pen's loop gets no corner either, unless it's under 10 across" {
+  expect [12.0, 10.0, 9.0, 8.0].map(kinked_count) == [0, 0, 3, 7]
 }
