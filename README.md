@@ -97,6 +97,14 @@ Samples can't always tell a tight curve from a corner or a tremor. These sizes a
   | A round bend between straight sides, by its diameter | 9 | 100 | 98 | 91 |
 
   With a jitter of 0.5, none of 100 loops in a line gets a corner at 10 across, and 7 do at 8. A curve of any size can get one if its samples are so sparse that two in a row turn by 52° together.
+- **Tight sides need a sharper corner, if they bend against it,** as on a cloud. These are for exact samples 2 apart (tests/arcs.tests).
+
+  | The sides' radius | 50 | 30 | 20 | 15 | 10 | 8 |
+  |-|-|-|-|-|-|-|
+  | The least corner that's always kept | 66° | 72° | 86° | 99° | 136° | 148° |
+
+  Whichever way the sides bend, samples 1 to 4 apart keep 110° from a radius of 15, and 80° from 30. Closer ones keep 90° from 30.
+- **Jitter can hide a corner between curves.** Of 100 right angles between arcs of radius 30, all are kept with a jitter of 0.25, 79 with 0.5, and 47 with 1. A tremor can also add one: no ring of that radius gets a corner at a height of 1.4, but half do at 2.
 
 No rule can always tell what a small or sloppy figure meant. These counts are of 100 simulated figures that are offered as their own kind, with the default options (tests/limits.tests). The others get another kind, or no offer.
 
@@ -113,7 +121,7 @@ No rule can always tell what a small or sloppy figure meant. These counts are of
 - **The fit can miss a shape that's only just within the tolerance,** since it tries one of each kind. A figure 200 wide whose outline wanders by 3 along each axis is found all 100 times. At 5, it's 94 boxes, 73 triangles and 83 ovals. Thin triangles and ovals are missed sooner.
 - **A small figure fits several kinds.** A side or a corner counts as drawn if all of it is within the tolerance of the ink. So if a figure's own kind isn't allowed, it can get another. A square of 50 fits a circle, a circle up to 58 wide fits a square, and one up to 40 wide fits a triangle. A lower `shape_tolerance` tells them apart.
 - **A near tie can flicker during a hold,** since each preview chooses afresh, and a trembling pen moves the end of the ink. A silent pen's offer never changes. With a tremor of 1.5, each of these can change over 80 times in five seconds, and is steady just outside its range.
-  - A square of 50 that's rounded 49% to 52% of the way to a circle changes between the two.
+  - A square of 50 that's turned by 10°, and rounded 50% to 53% of the way to a circle, changes between the two.
   - An oval 80 wide, and 1.245 to 1.255 times as long, changes between a circle and an ellipse.
   - A box 100 by 50 that's turned by 4.8° to 5° changes between level and tilted. So can a larger one whose level form only just fits.
 

@@ -1,5 +1,6 @@
 // Tells a corner that the hand meant from a wobble or a tight curve.
 
+import ./arc
 import ./knots { Knot, arm_end }
 import ./pen { Position }
 
@@ -9,6 +10,10 @@ const min_degrees = 65.0
 // Small writing turns again before a whole arm ends, so it's judged by shorter arms. Those are
 // noisier, so they have to show more of a turn.
 const min_degrees_when_small = 90.0
+
+// Curved sides may bend back until whole arms show only this much of the turn. With less, the
+// arches that a tremor makes along a curve would have corners between them.
+const min_degrees_when_curved = 45.0
 
 // A corner turns about as far between half-length arms as between whole ones, while a curve turns
 // half as far.
@@ -27,6 +32,7 @@ pub fn is_corner(knots: [Knot], at: Size, radius: F64) -> Bool {
   slack = radius / 12.0
   turns_sharply(knots, at, radius, min_degrees, slack)
     or turns_sharply(knots, at, radius / 2.0, min_degrees_when_small, slack)
+    or joins_arcs(knots, at, radius, slack)
 }
 
 // A corner does most of its turning at one knot, or at two if its point fell between them. From
@@ -53,6 +59,18 @@ fn turns_sharply(knots: [Knot], at: Size, arm_length: F64, degrees: F64, slack: 
   curl <= max_curl_degrees.to_radians()
     and close.turn() >= min_sharpness * wide.turn()
     and wide.has_apex(knots, at, slack)
+}
+
+// Judges a corner between curved sides by their directions where they meet.
+fn joins_arcs(knots: [Knot], at: Size, arm_length: F64, slack: F64) -> Bool {
+  require at < knots.size
+
+  wide = Bend.of(knots, at, arm_length) else return false
+  if wide.turn() < min_degrees_when_curved.to_radians() { return false }
+  back = arc.tangent(knots, at, :back, arm_length) else return false
+  ahead = arc.tangent(knots, at, :ahead, arm_length) else return false
+  close = Bend.of(knots, at, arm_length / 4.0) else return false
+  angle_between(-back, ahead) >= min_degrees.to_radians() and close.has_apex(knots, at, slack)
 }
 
 // The two arms of a knot: the indexes of their ends, and the pen's direction along each.

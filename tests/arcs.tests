@@ -1,8 +1,10 @@
-// A corner stays sharp between curved sides too.
+// A corner stays sharp between curved sides too. The tests whose titles begin with "limit" mark
+// what README.md lists under Limits, so change the two together.
 import ink { Sample }
+import math { tau }
 import random { Rng }
 import vectors { vec2 }
-import ./hand { Spot, between, ink_of, turned, turns, visiting }
+import ./hand { Spot, around, between, ink_of, shaken, turned, turns, visiting, with_tremor }
 
 // Where the ink turns by over 55°.
 fn sharp_places(samples: [Sample]) -> List<Spot> {
@@ -77,4 +79,39 @@ test "a corner is kept, however its sides bend" (sides: Sides, seed: u32) {
   degrees = either_sign(edit rng) * (sides.degrees + (180.0 - sides.degrees) * rng.float().powi(2))
   step = between(edit rng, sides.least_step, sides.most_step)
   expect keeps_its_corner(joined(edit rng, (first, second), degrees, step))
+}
+
+// How many of 100 corners are sharp, between arcs that bend against them.
+fn kept_count(radius: F64, degrees: F64, jitter: F64 = 0.0) -> Int {
+  var rng = random.new(8)
+  List
+    .filled_by(
+      100,
+      seed => shaken(joined(edit rng, (-radius, -radius), degrees, 2.0), jitter, seed),
+    )
+    .count(samples => sharp_places(samples).size == 1)
+}
+
+test "limit: tighter sides need a sharper corner" {
+  (radius, least) =
+    each((50.0, 66.0), (30.0, 72.0), (20.0, 86.0), (15.0, 99.0), (10.0, 136.0), (8.0, 148.0))
+
+  expect kept_count(radius, least) == 100 and kept_count(radius, least - 1.0) < 100
+}
+
+test "limit: jitter can hide a right angle between curves" {
+  (jitter, counts) = each((0.25, [100, 100, 100]), (0.5, [60, 79, 100]), (1.0, [6, 47, 96]))
+  expect [20.0, 30.0, 50.0].map(radius => kept_count(radius, 90.0, jitter)) == counts
+}
+
+// How many of 100 rings get a corner, at speeds from 50 to 350 units a second.
+fn cornered_rings(height: F64) -> Int {
+  List.filled_by(100, at => 50.0 + 3.0 * F64(at)).count(speed => {
+    steps = (tau * 30.0 / speed / 0.008).round().to_int() else panic("too long")
+    not sharp_places(with_tremor(around(30.0, 1.0, steps), height)).is_empty()
+  })
+}
+
+test "limit: a wide tremor on a curve can pass for corners" {
+  expect [1.0, 1.4, 2.0].map(cornered_rings) == [0, 0, 49]
 }

@@ -70,8 +70,10 @@ fn rounded_square(roundness: F64) -> List<Sample> {
 }
 
 test "limit: a figure that's halfway between two kinds flickers between them" {
-  expect changes_in_hold(rounded_square(0.505)) > 80
-  for roundness in [0.49, 0.52] { expect changes_in_hold(rounded_square(roundness)) == 0 }
+  expect changes_in_hold(turned(rounded_square(0.513), 10.0)) > 80
+  for roundness in [0.5, 0.53] {
+    expect changes_in_hold(turned(rounded_square(roundness), 10.0)) == 0
+  }
 }
 
 test "limit: so does an oval that's just long enough to beat a circle" {
