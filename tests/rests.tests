@@ -1,8 +1,12 @@
 // Trembling during a pause barely changes an offer, and creeping still draws one.
 import ink { Kind, Offer, Options, Sample }
 import math { tau }
+import random { Rng }
 import vectors { vec2 }
-import ./hand { Spot, around, offer_for, stroke_of, visiting, walk }
+import ./hand {
+  Spot, around, between, box, offer_for, oval, shaken, stroke_of, through, turned, visiting, walk,
+  with_tremor,
+}
 
 // The light pressure gives a width of 1.6, and the hard one 4.
 fn light(samples: [Sample]) -> List<Sample> {
@@ -66,4 +70,92 @@ test "a pen that creeps so slowly that it's paused still draws a line" {
     and (line.end - vec2(100.0, 0.0)).length() < 1e-9
 
   expect offer.points[0].width.is_near(2.5, 1e-9)
+}
+
+fn figure(kind: Kind) -> List<Sample> {
+  match kind {
+    :line => walk([(0.0, 0.0), (50.0, 2.0), (100.0, 0.0)])
+    :circle => around(25.0, 1.0, 100)
+    :ellipse => oval(60.0, 30.0)
+    :rectangle => turned(box(80.0, 50.0), 20.0)
+    :triangle => walk([(0.0, 0.0), (100.0, 0.0), (30.0, 75.0), (0.0, 0.0)])
+  }
+}
+
+// Sways about the spot at 4 to 12 Hz along each axis, and perhaps jitters, but stays within the
+// reach.
+fn trembling(edit rng: Rng, spot: Spot, count: Size, reach: F64) -> List<Sample> {
+  rates = vec2(between(edit rng, 4.0, 12.0), between(edit rng, 4.0, 12.0))
+  phases = vec2(rng.float(), rng.float())
+  height = reach / 2.0.sqrt()
+  jitter = height * F64(rng.below(3)) / 2.0
+  spots = List.filled_by(count, at => {
+    spot
+      + (phases + rates * (F64(at) / 100.0)).map(turns => (tau * turns).sin()) * (height - jitter)
+  })
+
+  shaken(visiting(spots), jitter, rng.below(1000))
+}
+
+// The pen is still for a moment, in the middle of its swing. Then it swings wider, for up to 15 s.
+fn pause_at(edit rng: Rng, stop: Sample) -> List<Sample> {
+  reach = between(edit rng, 0.0, 4.0)
+  hold = trembling(edit rng, stop.position(), 50, reach)
+  later = trembling(edit rng, stop.position(), 100 + rng.below(1400), 1.5 * reach)
+  hard(hold + [stop] + later)
+}
+
+fn expect_alike(one: Offer?, other: Offer?, distance: F64, width: F64) {
+  first = one else panic("no first offer")
+  second = other else panic("no second offer")
+  expect first.shape.kind() == second.shape.kind()
+  expect first.points[0].width.is_near(second.points[0].width, width)
+  for point in first.points {
+    expect second.shape.distance_to(point.position()) <= distance
+  }
+
+  for point in second.points { expect first.shape.distance_to(point.position()) <= distance }
+}
+
+test "a pause barely changes an offer, wherever it is and however long" (kind: Kind, seed: u32) {
+  var rng = random.new(seed)
+  drawn = light(figure(kind))
+
+  // An end that's within the swing can't be told from it, so the pause is at an end or clear of
+  // both.
+  at = [0, 4 + rng.below(drawn.size - 8), drawn.size - 1][rng.below(3)]
+  samples = drawn[..=at] + pause_at(edit rng, drawn[at]) + drawn[at + 1..]
+  expect_alike(offer_for(in_turn(samples)), offer_for(drawn), 1.0, 0.3)
+}
+
+test "nor does trembling in a hold time that ends in silence" {
+  drawn = light(figure(each(Kind.all)))
+  hold = shaky_hold(drawn[drawn.size - 1].position(), 1, 2.5)[..each(40..45)]
+  expect_alike(offer_for(in_turn(drawn + hold)), offer_for(drawn), 0.5, 0.1)
+}
+
+test "nor does a slow sway" {
+  drawn = light(figure(:circle))
+  sway = around(each(3.0, 6.0), 15.0, 1500).map(sample => Sample { ..sample, x: sample.x + 25.0 })
+  samples = drawn + shaky_hold(vec2(25.0, 0.0), 1, 0.0) + hard(sway)
+  expect_alike(offer_for(in_turn(samples)), offer_for(drawn), 0.5, 0.3)
+}
+
+test "a line's ends go where they're drawn, a little way beyond a pause's swing" {
+  samples = walk([(0.0, 0.0), (5.0, 0.0)])
+    + shaky_hold(vec2(5.0, 0.0), 2, 2.0)
+    + walk([(5.0, 0.0), (95.0, 0.0)])
+    + shaky_hold(vec2(95.0, 0.0), 2, 2.0)
+    + walk([(95.0, 0.0), (100.0, 0.0)])
+
+  expect_alike(offer_for(in_turn(samples)), offer_for(walk([(0.0, 0.0), (100.0, 0.0)])), 0.2, 0.3)
+}
+
+test "the part of a figure that the pen creeps along counts in full" {
+  drawn = figure(each(Kind.all))
+  (first, second) = (light(drawn[..drawn.size / 2]), drawn[drawn.size / 2..])
+  creeping = through(second.map(sample => (sample.x, sample.y)), each(2.0, 5.0), 10ms)
+  height = each(0.0, 0.3, 2.0)
+  crept = offer_for(in_turn(first + hard(with_tremor(creeping, height))))
+  expect_alike(crept, offer_for(first + hard(second)), 0.5 + height, 0.15)
 }
