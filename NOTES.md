@@ -20,6 +20,8 @@ None.
 14. A taper never moves or drops a point of my finished stroke, never widens one, and never takes one below `min_width`.
 15. With no taper, no point is thinned, added or held back for one.
 16. I get the same offer, with the same points and widths, with any taper or none.
+17. A smooth curve gets no dent or corner that I didn't draw, and a sharp corner stays sharp, within the limits that README.md gives.
+18. Pausing for longer doesn't swell my offer or drag it away from what I drew.
 
 ## Other rules
 - A corner is an abrupt turn of 65° or more, or of 90° in writing that's smaller than `smoothing`. Gentler ones are rounded a little.
@@ -45,16 +47,19 @@ None.
 - A shape has to fit both the samples and the ink, and the ink has to cover all of it. The package only offers it, and only the caller accepts it.
 - A shape has to be more than twice as wide as both the tolerance and `still_radius`, so a dot or a blot that's no bigger is never one. A rectangle, an ellipse or a triangle has to be that wide where it's narrowest: its short side, short diameter or least height. The samples have to span as much where they're narrowest, so a shape can't qualify by being larger than what was drawn.
 - A small scribble that's within the tolerance of a closed shape may be offered as one.
-- A line that doubles back by more than the tolerance isn't offered. A circle may overlap itself or double back. The middle of a gap in it has to be within the tolerance of both ends, so the gap can be nearly twice the tolerance.
+- A line that doubles back by more than the tolerance isn't offered, unless that's a pause's trembling. A circle may overlap itself or double back. The middle of a gap in it has to be within the tolerance of both ends, so the gap can be nearly twice the tolerance.
 - A rectangle, an ellipse or a triangle may start anywhere, go either way, overlap itself or have a gap. All of the ink has to be within the tolerance of its outline, and all of its outline as near the ink.
-- Only one shape of each kind is tried, and its level form. It's fitted by least squares, and a triangle's corners and an ellipse's ends are then moved in or out to within three quarters of the tolerance of the ink's furthest reach. A corner's move shifts its sides by at most half the tolerance.
+- Only one shape of each kind is tried, and its level form. It's fitted by least squares, and a triangle's corners and a line's or an ellipse's ends are then moved in or out to within three quarters of the tolerance of the ink's furthest reach. A corner's move shifts its sides by at most half the tolerance.
 - Among the allowed kinds that fit, a line wins. If a circle is among them, an ellipse drops out unless its long radius is at least 1.25 times its short one. Of the rest, the nearest wins, by the ink's mean distance from it. A tie goes to the circle, then the ellipse, then the rectangle.
-- That mean is along the ink's length, leaving out the trembling of a pen at rest, which is any doubling back within `still_radius`. It's read at 512 places, and before any leveling.
+- That mean is along the ink's length, leaving out a pause's trembling, and any other doubling back within `still_radius`. It's read at 512 places, and before any leveling.
 - A winning rectangle or ellipse within 5° of level is offered with an angle of exactly 0, and the same center and size, if that fits. It then counts as fitting even if the tilted one just misses. Lines and triangles are never leveled.
 - An angle is in radians, from the x axis toward the y axis, over −45° and up to 45°. The width, or the first radius, lies along it.
 - A closed shape's last point is exactly its first. A rectangle has five points, and a triangle four.
 - A circle's or an ellipse's points are 360 straight pieces, or more if those would cut into it by over 1% of the tolerance. One that only fits by that last 1% may not be offered.
-- A shape has one width, which is the stroke's mean along its length.
+- A shape has one width, which is the stroke's mean along its length, measured in the same way.
+- A pause's trembling is left out when a shape is fitted, wherever the pause is. That takes in the hold time, and the whole of the pen's stay within twice `still_radius` of the spot. Only its way in, the middle of its swing and its way out count.
+- A stay is trembling if the pen's path in it is over 2.5 times the diagonal of the box around it. A pen that creeps on makes one stay after another, so it's still drawing.
+- If a stroke begins or ends in such a stay, a line does so at the pen's mean place over that half second. A pen that lands or stops clear of its swing keeps its own end.
 - A very sparse oval may miss the preview's budgets (README.md, Limits).
 - A taper's distances are along the straight pieces between the ink's points. A trembling rest counts for the ink that it leaves, and the predicted tip doesn't count.
 - The reach is `taper`, or half the ink's length if that's less. Within the reach of the nearer end, a point keeps the share distance / reach of its width above `min_width`. Ink with no length is unchanged.

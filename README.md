@@ -82,7 +82,8 @@ The defaults suit a tremor of up to about 1.4 units each way. These figures are 
   - At a height of 2.5 and that speed, a line 400 long has about 200 kinks.
   - At a height of 2 and 5 units a second, it has about 45.
   - At a height of 3 and 20 units a second, it keeps about 70% of its wobble, which is worse than the 60% that's kept at 100 units a second.
-- **A wide tremor delays an offer, or prevents it.** A pause can only begin at a moment when the latest sample is within `still_radius` of the whole swing. With the default, an offer is under 0.2 s late up to a height of 2. From about 2.5 it can be seconds late or never come, depending on where the samples fall in the swing, and from 2.9 it never comes. Once it has come, it stays. For a wider tremor, set `still_radius` to twice the height. `shape_tolerance` has to be three times the height, or the offer flickers, since a line ends level with the latest sample.
+- **A wide tremor delays an offer, or prevents it.** A pause can only begin at a moment when the latest sample is within `still_radius` of the whole swing. With the default, an offer is under 0.2 s late up to a height of 2. From about 2.5 it can be seconds late or never come, depending on where the samples fall in the swing, and from 2.9 it never comes. Once it has come, it stays. For a wider tremor, set `still_radius` to twice the height. `shape_tolerance` has to cover the swing from its middle, which takes one and a half times the height.
+- **A rest that's too shaky to be a pause counts as drawing.** So it can still widen an offer, move it or wear it into another kind, and more the longer it lasts. A larger `still_radius` makes it a pause.
 
 Samples can't always tell a tight curve from a corner or a tremor. These sizes are for the default `smoothing`, and scale with it.
 
@@ -120,7 +121,7 @@ No rule can always tell what a small or sloppy figure meant. These counts are of
 - **So may a sloppy one.** With corners that are off by up to 4 along each axis, all 100 larger boxes and triangles are found. At 8, it's 79 boxes and 85 triangles.
 - **The fit can miss a shape that's only just within the tolerance,** since it tries one of each kind. A figure 200 wide whose outline wanders by 3 along each axis is found all 100 times. At 5, it's 94 boxes, 73 triangles and 83 ovals. Thin triangles and ovals are missed sooner.
 - **A small figure fits several kinds.** A side or a corner counts as drawn if all of it is within the tolerance of the ink. So if a figure's own kind isn't allowed, it can get another. A square of 50 fits a circle, a circle up to 58 wide fits a square, and one up to 40 wide fits a triangle. A lower `shape_tolerance` tells them apart.
-- **A near tie can flicker during a hold,** since each preview chooses afresh, and a trembling pen moves the end of the ink. A silent pen's offer never changes. With a tremor of 1.5, each of these can change over 80 times in five seconds, and is steady just outside its range.
+- **A near tie can flicker during a hold,** since each preview chooses afresh, and a trembling pen moves the end of the ink. A silent pen's offer never changes. With a tremor of 1.5, each of these can change over 70 times in five seconds, and is steady just outside its range.
   - A square of 50 that's turned by 10°, and rounded 50% to 53% of the way to a circle, changes between the two.
   - An oval 80 wide, and 1.245 to 1.255 times as long, changes between a circle and an ellipse.
   - A box 100 by 50 that's turned by 4.8° to 5° changes between level and tilted. So can a larger one whose level form only just fits.
@@ -170,7 +171,7 @@ These are tested on examples, or on generated strokes with most options left at 
 - The winner is the one that the rules name, but for an exact tie, which isn't tested. It's leveled when it should be, and its angle is in range.
 - A scratching out that's no wider than twice the tolerance is never a rectangle, an ellipse or a triangle.
 - A preview during a pause takes under 4 ms for 2,000 samples, and under a second for 200,000, apart from the limit above (test/long_figures.stet).
-- A trembling rest barely changes a line's or a circle's place or width, wherever it is and however long.
+- Trembling in a pause, or in the hold time that began it, barely changes an offer, wherever it is and however long. For figures 50 to 120 across, that's by under 1 in place and 0.3 in width, and never in kind. A pen that creeps while it's paused still draws (tests/rests.tests).
 - A hold of 200,000 samples takes a fraction of a second to add, even if they share a time, apart from the limit above (test/long_hold.stet).
 - A taper holds ink back by no more than its rules say, and never makes adding samples slow (test/long_taper.stet).
 - Slow strokes are smoothed more, within the limits above, even if the pen jitters or only reports whole units.

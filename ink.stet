@@ -17,6 +17,7 @@ import ./src/pen
 import ./src/prediction
 import ./src/rectangle
 import ./src/shape
+import ./src/steadying
 import ./src/taper { Taper }
 import ./src/thinning
 import ./src/tracer { Tracer }
@@ -57,6 +58,8 @@ pub type Stroke {
   pub readonly samples: List<Sample>,
   tracer: Tracer,
   taper: Taper,
+  // For each point of the taper's ink, the index of the sample that it was drawn toward.
+  sources: List<Size>,
   checkpoint: pause.Checkpoint,
   // Every point that `add` has returned so far, in order.
   pub readonly settled: List<Point>,
@@ -64,9 +67,10 @@ pub type Stroke {
   // The ink depends only on the options and the samples, and not on how those were batched.
   claim identical(
     tracer.replay(without_taper(@options), @samples),
-    some(tracer.Replay { tracer: @tracer, settled: @taper.ink }),
+    some(tracer.Replay { tracer: @tracer, settled: @taper.ink, sources: @sources }),
   )
 
+  claim @sources.size == @taper.ink.size
   claim @taper.is_replayable(@settled, @options)
   claim @taper.agrees_with(@settled, @options)
 
@@ -89,6 +93,7 @@ pub fn Stroke.new(options: Options = Options {}) -> Stroke {
     samples: [],
     tracer: Tracer.new(without_taper(options)),
     taper: Taper.new(),
+    sources: [],
     checkpoint: pause.Checkpoint.new(),
     settled: [],
   }
@@ -123,7 +128,9 @@ pub fn Stroke.add(edit self, batch: [Sample]) -> List<Point> fails BadSample {
   for sample in batch {
     @samples.push(sample)
     @checkpoint.keep_up(@samples, @options)
-    @taper.follow(@tracer.follow(sample), @options, edit @settled)
+    ink = @tracer.follow(sample, @samples.size - 1)
+    @sources.extend(ink.sources)
+    @taper.follow(ink.points, @options, edit @settled)
   }
 
   copy @settled[already_settled..]
@@ -151,7 +158,7 @@ pub fn Stroke.preview(self, now: Duration) -> Preview {
 
   // Whatever fits is offered for as long as the pause lasts.
   claim if pause.has_paused(@samples, now, @options) {
-    identical(result.offer, fitting.offer(@samples, @untapered(), @options))
+    identical(result.offer, fitting.offer(@samples, @untapered(), @steadied(), @options))
   }
 
   drawn = @remainder()
@@ -166,7 +173,7 @@ fn Stroke.offer(self, now: Duration) -> Offer? {
     return none
   }
 
-  fitting.offer(@samples, @untapered(), @options)
+  fitting.offer(@samples, @untapered(), @steadied(), @options)
 }
 
 // Returns the whole stroke as it was drawn: the settled points, and then the rest of the way to the
@@ -182,12 +189,18 @@ pub fn Stroke.finish(self) -> List<Point> {
   claim terminates
 
   tail = @remainder()
-  proof taper.completes(@taper, @settled, @tracer.remainder(), tail, @options)
+  proof taper.completes(@taper, @settled, @tracer.remainder().points, tail, @options)
   @settled + tail
 }
 
 // The ink after the settled points, as it would be if the pen lifted now.
-fn Stroke.remainder(self) -> List<Point> { @taper.remainder(@tracer.remainder(), @options) }
+fn Stroke.remainder(self) -> List<Point> { @taper.remainder(@tracer.remainder().points, @options) }
 
-// What `finish` would return with no taper. Shapes are fitted to this.
-internal fn Stroke.untapered(self) -> List<Point> { @taper.ink + @tracer.remainder() }
+// What `finish` would return with no taper. Shapes are checked against this.
+internal fn Stroke.untapered(self) -> List<Point> { @taper.ink + @tracer.remainder().points }
+
+// That ink without the trembling of its pauses. Shapes are fitted to this.
+internal fn Stroke.steadied(self) -> List<Point> {
+  tail = @tracer.remainder()
+  steadying.path(@samples, @taper.ink + tail.points, @sources + tail.sources, @options)
+}

@@ -4,6 +4,7 @@
 import ./knots { Knot }
 import ./options { Options }
 import ./pen { Point, Position }
+import ./trace { Trace }
 
 // These two are parts of the smoothing radius. A handle sticks out no further than the first from
 // the straight line between two knots, and a curve is cut into pieces that are flat to within the
@@ -29,16 +30,16 @@ pub fn Curve.new() -> Curve { Curve {} }
 
 pub spec fn Curve.is_blank(self) -> Bool { @drawn is none }
 
-// Takes the next knot, and adds to `points` as much of the curve as is now known. The first and
+// Takes the next knot, and adds to `ink` as much of the curve as is now known. The first and
 // last knots of a stroke have to be pinned.
-pub fn Curve.extend(edit self, knot: Knot, options: Options, edit points: List<Point>) {
+pub fn Curve.extend(edit self, knot: Knot, options: Options, edit ink: Trace) {
   if @waiting.take() is some(middle) and @drawn is some(before) {
     handle = handle_between(before.knot, middle, knot, max_bulge * options.smoothing)
-    @draw_to(Joint { knot: middle, handle }, options, edit points)
+    @draw_to(Joint { knot: middle, handle }, options, edit ink)
   }
 
   if knot.is_pinned {
-    @draw_to(Joint { knot, handle: Position.zero() }, options, edit points)
+    @draw_to(Joint { knot, handle: Position.zero() }, options, edit ink)
   } else {
     @waiting = knot
   }
@@ -54,7 +55,7 @@ fn handle_between(before: Knot, knot: Knot, after: Knot, bulge_limit: F64) -> Po
   if bulge > bulge_limit { handle * (bulge_limit / bulge) } else { handle }
 }
 
-fn Curve.draw_to(edit self, to: Joint, options: Options, edit points: List<Point>) {
+fn Curve.draw_to(edit self, to: Joint, options: Options, edit ink: Trace) {
   if @drawn is some(from) {
     chord = to.knot.position - from.knot.position
     direction = chord.normalize_or_zero()
@@ -66,11 +67,11 @@ fn Curve.draw_to(edit self, to: Joint, options: Options, edit points: List<Point
       u = 1.0 - t
       offset = (from.handle * u + (chord - to.handle) * t) * (3.0 * u * t) + chord * (t * t * t)
       pressure = from.knot.pressure * u + to.knot.pressure * t
-      points.push(point_at(from.knot.position + offset, pressure, options))
+      ink.push(point_at(from.knot.position + offset, pressure, options), to.knot.source)
     }
   }
 
-  points.push(point_at(to.knot.position, to.knot.pressure, options))
+  ink.push(point_at(to.knot.position, to.knot.pressure, options), to.knot.source)
   @drawn = to
 }
 

@@ -1,5 +1,5 @@
 // Proposes shapes for a stroke by least squares, and chooses among those that are close enough.
-// Which those are is for `Shape.fits` and `outline.fits` to say.
+// Which those are is for `Shape.fits_along` and `outline.fits` to say.
 
 import vectors { vec2 }
 import ./breadth
@@ -24,7 +24,9 @@ pub data Offer {
   points: List<Point>,
 }
 
-pub fn offer(samples: [Sample], ink: [Point], options: Options) -> Offer? {
+// Shapes are proposed for the path, which is the ink without its pauses' trembling. They still have
+// to fit all of the samples and the ink.
+pub fn offer(samples: [Sample], ink: [Point], path: [Point], options: Options) -> Offer? {
   claim if result is some(offered) {
     options.shape_kinds.has(offered.shape.kind())
       and options.shape_tolerance is some(allowed)
@@ -34,13 +36,14 @@ pub fn offer(samples: [Sample], ink: [Point], options: Options) -> Offer? {
   }
 
   tolerance = try options.shape_tolerance
-  steps = readings.step_lengths(ink, options.still_radius)
-  spread = try Spread.of(ink, steps)
+  steps = readings.step_lengths(path, options.still_radius)
+  spread = try Spread.of(path, steps)
   drawing = Drawing {
     samples,
     ink,
+    path,
     spread,
-    readings: readings.along(ink, steps),
+    readings: readings.along(path, steps),
     tolerance,
     // Any blot would fit a shape that's no bigger than the tolerance around it.
     min_extent: 2.0 * max(tolerance, options.still_radius),
@@ -55,6 +58,7 @@ pub fn offer(samples: [Sample], ink: [Point], options: Options) -> Offer? {
 data Drawing {
   samples: [Sample],
   ink: [Point],
+  path: [Point],
   spread: Spread,
   readings: List<Position>,
   tolerance: F64,
@@ -123,7 +127,7 @@ fn Drawing.proposal(self, kind: Kind) -> Shape? {
   claim if result is some(shape) { shape.kind() == kind }
 
   match kind {
-    :line => :line(try @spread.line(@ink))
+    :line => :line((try @spread.line(@path)).with_tips_near(@ink, @tolerance))
     :circle => :circle(try @spread.circle())
     :ellipse => {
       fitted = try ellipse.fit(@readings, @spread.middle, @spread.axis())
@@ -146,7 +150,8 @@ fn Drawing.fit(self, shape: Shape) -> Offer? {
 fn Drawing.offer_of(self, shape: Shape) -> Offer? {
   claim if result is some(offered) { identical(offered.shape, shape) and @is_close_to(offered) }
 
-  if not (shape.least_extent() > @min_extent and shape.fits(@samples, @ink, @tolerance)) {
+  if not (shape.least_extent() > @min_extent
+      and shape.fits_along(@path, @samples, @ink, @tolerance)) {
     return none
   }
 

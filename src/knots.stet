@@ -18,6 +18,8 @@ pub data Knot {
   position: Position,
   pressure: F64,
   time: Duration,
+  // The index of the first sample that the knot stands for.
+  source: Size,
   // The length of the path from the start of the stroke.
   along: F64,
   trailer: Trailer,

@@ -57,7 +57,7 @@ fn Checkpoint.latest_spot(self, samples: [Sample], options: Options) -> Position
   if samples[count..].any(sample => has_left(sample, place, options)) { none } else { place }
 }
 
-fn has_left(sample: Sample, spot: Position, options: Options) -> Bool {
+pub fn has_left(sample: Sample, spot: Position, options: Options) -> Bool {
   not ((sample.position() - spot).length() <= 2.0 * options.still_radius)
 }
 

@@ -6,7 +6,7 @@ import ./pen { Point, Position }
 // Taking a fixed number keeps the cost of a fit the same for any stroke.
 const reading_count = 512
 
-// The length of the step to each point, leaving out the trembling of a pen at rest. A step only
+// The length of the step to each point, leaving out any small doubling back. A step only
 // counts for how much further it gets from an anchor, which moves up once the ink has left it.
 pub fn step_lengths(ink: [Point], still_radius: F64) -> List<F64> {
   claim result.size == ink.size

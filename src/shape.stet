@@ -7,6 +7,7 @@ import ./paths
 import ./pen { Point, Position, Sample }
 import ./rectangle { Rectangle }
 import ./tilt
+import ./tips
 import ./triangle { Triangle }
 
 // A circle or an ellipse is drawn as enough straight pieces that they cut into it by no more than
@@ -88,9 +89,24 @@ pub fn Shape.fits(self, samples: [Sample], ink: [Point], tolerance: F64) -> Bool
     @is_near_all(samples, ink, tolerance) and @has_every_side_in(ink, tolerance)
   }
 
+  @fits_along(ink, samples, ink, tolerance)
+}
+
+// The same, but a line only has to be traced by the path, which leaves out the ink's trembling.
+internal fn Shape.fits_along(
+  self,
+  path: [Point],
+  samples: [Sample],
+  ink: [Point],
+  tolerance: F64,
+) -> Bool {
+  claim if result {
+    @is_near_all(samples, ink, tolerance) and @has_every_side_in(ink, tolerance)
+  }
+
   samples.all(sample => @distance_to(sample.position()) <= tolerance)
     and ink.all(point => @distance_to(point.position()) <= tolerance)
-    and @is_traced_by(ink, tolerance)
+    and @is_traced_by(if self is :line(_) { path } else { ink }, tolerance)
 }
 
 pub spec fn Shape.is_near_all(self, samples: [Sample], ink: [Point], tolerance: F64) -> Bool {
@@ -154,6 +170,14 @@ internal fn Line.distance_to(self, position: Position) -> F64 {
   if offset.dot(span) <= 0.0 { return offset.length() }
   if offset.dot(span) >= span.length_squared() { return (position - @end).length() }
   offset.cross(span).abs() / span.length()
+}
+
+internal fn Line.with_tips_near(self, ink: [Point], tolerance: F64) -> Line {
+  way = (@end - @start).normalize_or_zero()
+  Line {
+    start: @start - way * tips.correction(@start, -way, ink, tolerance),
+    end: @end + way * tips.correction(@end, way, ink, tolerance),
+  }
 }
 
 // Ink that doubles back is scratching something out, and isn't meant as a line.

@@ -1,5 +1,6 @@
 // Least squares places a sharp tip badly, since a slight bow in the sides that meet there moves it
-// a long way. So a tip is brought near to where the ink really turned.
+// a long way. So a tip is brought near to where the ink really turned. So is a line's end, if the
+// pen swung far beyond it.
 
 import ./pen { Point, Position }
 

@@ -8,6 +8,7 @@ import ./knots { Knot, arm_end, can_merge, max_arm_knots }
 import ./options { Options }
 import ./pen { Point, Position, Sample, ends_at, starts_at }
 import ./smoothing
+import ./trace { Trace }
 import ./trailer { Trailer }
 
 pub type Tracer {
@@ -17,19 +18,19 @@ pub type Tracer {
   judged: Size = 0,
   // The knots before this index have been smoothed and given to the curve.
   inked: Size = 0,
-  // The latest sample, if it was merged into the last knot.
-  stray: Sample? = none,
+  // The latest sample and its index, if it was merged into the last knot.
+  stray: (Sample, Size)? = none,
   curve: Curve = Curve.new(),
 }
   claim @inked <= @judged <= @knots.size
 
 pub fn Tracer.new(options: Options) -> Tracer { Tracer { options } }
 
-// Follows the pen to one more sample, and returns the points that this settles.
-pub fn Tracer.follow(edit self, sample: Sample) -> List<Point> {
+// Follows the pen to the stroke's next sample, and returns the ink that this settles.
+pub fn Tracer.follow(edit self, sample: Sample, index: Size) -> Trace {
   claim if (old @knots).is_empty() or (old self).is_holding_back() { @is_holding_back() }
   claim if (old self).is_blank() {
-    @begins_at((old @knots).first()?.position else sample.position(), result)
+    @begins_at((old @knots).first()?.position else sample.position(), result.points)
   }
 
   if can_merge(@knots, sample.position(), @options.smoothing) and edit @knots.last() is some(last) {
@@ -37,38 +38,42 @@ pub fn Tracer.follow(edit self, sample: Sample) -> List<Point> {
 
     // Pressing harder on one spot spreads the ink, and easing off doesn't take it back.
     last.pressure = max(last.pressure, sample.pressure)
-    @stray = sample
-    return []
+    @stray = (sample, index)
+    return Trace.new()
   }
 
-  @add_knot(sample)
+  @add_knot(sample, index)
   @pin_corners(known: @knots.size - 1)  // The last knot's pressure can still change.
-  points = @ink_judged_knots()
+  ink = @ink_judged_knots()
   @forget_old_knots()
-  points
+  ink
 }
 
 // The points that are still held back, as they would be if the pen lifted now.
-pub fn Tracer.remainder(self) -> List<Point> {
-  claim if @is_holding_back() { @pen() is some(pen) and ends_at(result, pen) }
-  claim if @is_blank() and @knots.first() is some(first) { starts_at(result, first.position) }
+pub fn Tracer.remainder(self) -> Trace {
+  claim if @is_holding_back() { @pen() is some(pen) and ends_at(result.points, pen) }
+  claim if @is_blank() and @knots.first() is some(first) {
+    starts_at(result.points, first.position)
+  }
 
   var lifted = copy self
   lifted.lift()
 }
 
-fn Tracer.lift(edit self) -> List<Point> {
-  if @stray is some(sample) and @knots.last() is some(last) and sample.position() != last.position {
-    @add_knot(Sample { ..sample, pressure: last.pressure })
+fn Tracer.lift(edit self) -> Trace {
+  if @stray is some((sample, index))
+      and @knots.last() is some(last)
+      and sample.position() != last.position {
+    @add_knot(Sample { ..sample, pressure: last.pressure }, index)
   }
 
-  edit end = @knots.last() else return []
+  edit end = @knots.last() else return Trace.new()
   end.is_pinned = true
   @pin_corners(known: @knots.size)
   @ink_judged_knots()
 }
 
-fn Tracer.add_knot(edit self, sample: Sample) {
+fn Tracer.add_knot(edit self, sample: Sample, source: Size) {
   position = sample.position()
   along = @knots.last().map(last => last.along + (position - last.position).length()) else 0.0
   trailer = @knots.last()?.trailer.towed_to(position, @options.smoothing) else Trailer { position }
@@ -78,6 +83,7 @@ fn Tracer.add_knot(edit self, sample: Sample) {
     position,
     pressure: sample.pressure,
     time: sample.time,
+    source,
     along,
     trailer,
     is_pinned,
@@ -108,19 +114,19 @@ fn Tracer.pin_corners(edit self, known: Int) {
   }
 }
 
-fn Tracer.ink_judged_knots(edit self) -> List<Point> {
+fn Tracer.ink_judged_knots(edit self) -> Trace {
   claim if old @inked < @judged == @knots.size and @knots.last() is some(last) and last.is_pinned {
-    ends_at(result, last.position)
+    ends_at(result.points, last.position)
   }
 
-  var points = List<Point>()
+  var ink = Trace.new()
   while @has_arm_before(@inked, @judged) {
     knot = smoothing.smoothed(@knots, @inked, @options.smoothing)
-    @curve.extend(knot, @options, edit points)
+    @curve.extend(knot, @options, edit ink)
     @inked += 1
   }
 
-  points
+  ink
 }
 
 // Drops the knots that no arm can reach any more, many at a time.
@@ -135,7 +141,9 @@ fn Tracer.forget_old_knots(edit self) {
 // The rest of this file is only for proofs.
 
 // Where the latest sample was.
-pub spec fn Tracer.pen(self) -> Position? { @stray?.position() else @knots.last()?.position }
+pub spec fn Tracer.pen(self) -> Position? {
+  if @stray is some((sample, _)) { sample.position() } else { @knots.last()?.position }
+}
 
 // Whether the last knot is still open, so that lifting the pen can end the ink on it.
 pub spec fn Tracer.is_holding_back(self) -> Bool { @judged < @knots.size }
@@ -154,22 +162,22 @@ pub spec fn Tracer.begins_at(self, position: Position, settled: [Point]) -> Bool
   }
 }
 
-pub spec data Replay { tracer: Tracer, settled: List<Point> }
+pub spec data Replay { tracer: Tracer, settled: List<Point>, sources: List<Size> }
 
 // What comes of giving a new tracer these samples one by one. It's none if that wouldn't return.
 pub spec fn replay(options: Options, samples: [Sample]) -> Replay? {
-  last = samples.last() else return Replay { tracer: Tracer.new(options), settled: [] }
+  last = samples.last() else return Replay { tracer: Tracer.new(options), settled: [], sources: [] }
   before = try replay(options, samples[..samples.size - 1])
-  (tracer, points) = try before.tracer.followed(last)
-  Replay { tracer, settled: before.settled + points }
+  (tracer, ink) = try before.tracer.followed(last, samples.size - 1)
+  Replay { tracer, settled: before.settled + ink.points, sources: before.sources + ink.sources }
 }
 
 // `follow` in a form that a claim can call.
-pub fn Tracer.followed(self, sample: Sample) -> (Tracer, List<Point>)? {
+pub fn Tracer.followed(self, sample: Sample, index: Size) -> (Tracer, Trace)? {
   claim never panics
   claim terminates
 
   var tracer = copy self
-  points = tracer.follow(sample)
-  (tracer, points)
+  ink = tracer.follow(sample, index)
+  (tracer, ink)
 }

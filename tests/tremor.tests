@@ -132,9 +132,12 @@ test "a still radius of twice the height brings a wide tremor's offer promptly" 
   expect offer_changes(height, options) is [came] and came < 700ms
 }
 
-test "limit: a line's offer flickers if the tolerance doesn't cover the swing" {
-  expect offer_changes(4.0, Options { still_radius: 12.0 }).size > 1
-  expect offer_changes(4.0, Options { still_radius: 12.0, shape_tolerance: 12.0 }).size == 1
+test "limit: a line isn't offered if the tolerance doesn't cover the swing from its middle" {
+  expect offer_changes(4.0, Options { still_radius: 12.0, shape_tolerance: 4.0 }).is_empty()
+  expect offer_changes(4.0, Options {
+    still_radius: 12.0,
+    shape_tolerance: each(6.0, 8.0, 12.0),
+  }).size == 1
 }
 
 test "a bowed line's offer lasts through a long, trembling hold" {
