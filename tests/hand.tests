@@ -88,6 +88,20 @@ pub fn with_tremor(samples: [Sample], height: F64) -> List<Sample> {
   })
 }
 
+// Presses hard at a spot, with a tremor that began one sample earlier.
+pub fn shaky_hold(spot: Spot, seconds: Size, height: F64) -> List<Sample> {
+  still = List.filled_by(100 * seconds, at => {
+    Sample { x: spot.x, y: spot.y, pressure: 1.0, time: 10ms * (at + 1) }
+  })
+
+  with_tremor(still, height)
+}
+
+// Stamps the samples 10 ms apart, so that parts of a stroke can be joined.
+pub fn in_turn(samples: [Sample]) -> List<Sample> {
+  List.filled_by(samples.size, at => Sample { ..samples[at], time: 10ms * at })
+}
+
 // One step of a generated scribble. Its size runs from a tremble to a leap.
 pub data Move { x: i8, y: i8, size: MoveSize, pressure: u8, wait: u8 }
 

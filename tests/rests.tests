@@ -4,7 +4,7 @@ import math { tau }
 import random { Rng }
 import vectors { vec2 }
 import ./hand {
-  Spot, around, between, box, offer_for, oval, shaken, stroke_of, through, turned, visiting, walk,
+  Spot, around, between, box, in_turn, offer_for, oval, shaken, shaky_hold, stroke_of, through, turned, visiting, walk,
   with_tremor,
 }
 
@@ -15,18 +15,6 @@ fn light(samples: [Sample]) -> List<Sample> {
 
 fn hard(samples: [Sample]) -> List<Sample> {
   samples.map(sample => Sample { ..sample, pressure: 1.0 })
-}
-
-// Stamps the samples 10 ms apart.
-fn in_turn(samples: [Sample]) -> List<Sample> {
-  List.filled_by(samples.size, at => Sample { ..samples[at], time: 10ms * at })
-}
-
-fn shaky_hold(spot: Spot, seconds: Size, height: F64) -> List<Sample> {
-  hard(visiting(List.filled_by(100 * seconds, at => {
-    angle = tau * F64(at + 1) / 100.0
-    spot + vec2((8.3 * angle).sin(), (9.4 * angle).sin()) * height
-  })))
 }
 
 fn is_light(offer: Offer?, kind: Kind) -> Bool {
