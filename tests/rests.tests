@@ -4,8 +4,8 @@ import math { tau }
 import random { Rng }
 import vectors { vec2 }
 import ./hand {
-  Spot, around, between, box, in_turn, offer_for, oval, shaken, shaky_hold, stroke_of, through, turned, visiting, walk,
-  with_tremor,
+  Spot, around, between, box, in_turn, offer_for, oval, shaken, shaky_hold, stroke_of, through,
+  turned, visiting, walk, with_tremor,
 }
 
 // The light pressure gives a width of 1.6, and the hard one 4.
