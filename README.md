@@ -50,7 +50,7 @@ A sample from far in the future is accepted. It looks like the end of a long sil
 
 Lengths are in your samples' units, and the defaults suit CSS pixels. Set them as in `Stroke.new(ink.Options { shape_tolerance: none })`. A length has to be from 1e-9 to 1e12, so `smoothing` can't be 0. A width has to be from 0 to 1e12, `min_width` can't be over `max_width`, and a delay can't be negative. Building an `Options` that breaks these rules panics, so check any that come from a user.
 
-A frame takes under a millisecond, however long the stroke is, unless `taper` is very long (see Limits). During a pause, each preview also fits the whole stroke, which takes up to about 1 ms for 2,000 samples, and 0.1 s for 200,000.
+A frame takes under a millisecond, however long the stroke is, unless `taper` is very long (see Limits). During a pause, each preview also fits the whole stroke, which takes up to about 1 ms for 2,000 samples, and 0.2 s for 200,000.
 
 ## Tapers
 A mouse or a finger has no pressure, so its strokes have blunt ends. `ink.Options { taper: 10.0 }` thins them as a pen would. Pass a pressure above 0, or the ink is at `min_width` already.
@@ -113,14 +113,14 @@ No rule can always tell what a small or sloppy figure meant. These counts are of
 
   | Figure | Fewer than 100 | All 100 |
   |-|-|-|
-  | Box, by its sides | 80 at 16 to 20 | at 20 to 25 |
-  | Triangle, by its sides | 84 at 20 to 25 | at 25 to 30 |
+  | Box, by its sides | 79 at 16 to 20 | at 20 to 25 |
+  | Triangle, by its sides | 83 at 20 to 25 | at 25 to 30 |
   | Circle, by its diameter | 69 at 16 to 20 | at 25 to 30 |
   | Oval, by its short diameter | 89 at 16 to 20 | at 20 to 25 |
 
-- **So may a sloppy one.** With corners that are off by up to 4 along each axis, all 100 larger boxes and triangles are found. At 8, it's 79 boxes and 85 triangles.
+- **So may a sloppy one.** With corners that are off by up to 4 along each axis, all 100 larger boxes and triangles are found. At 8, it's 78 boxes and 85 triangles.
 - **The fit can miss a shape that's only just within the tolerance,** since it tries one of each kind. A figure 200 wide whose outline wanders by 3 along each axis is found all 100 times. At 5, it's 94 boxes, 73 triangles and 83 ovals. Thin triangles and ovals are missed sooner.
-- **A small figure fits several kinds.** A side or a corner counts as drawn if all of it is within the tolerance of the ink. So if a figure's own kind isn't allowed, it can get another. A square of 50 fits a circle, a circle up to 58 wide fits a square, and one up to 40 wide fits a triangle. A lower `shape_tolerance` tells them apart.
+- **A small figure fits several kinds.** A side or a corner counts as drawn if all of it is within the tolerance of the ink. So if a figure's own kind isn't allowed, it can get another. A square of 50 fits a circle, a circle up to 59 wide fits a square, and one up to 38 wide fits a triangle. A lower `shape_tolerance` tells them apart.
 - **A near tie can flicker during a hold,** since each preview chooses afresh, and a trembling pen moves the end of the ink. A silent pen's offer never changes. With a tremor of 1.5, each of these can change over 70 times in five seconds, and is steady just outside its range.
   - A square of 50 that's turned by 10°, and rounded 50% to 53% of the way to a circle, changes between the two.
   - An oval 80 wide, and 1.245 to 1.255 times as long, changes between a circle and an ellipse.
@@ -168,6 +168,7 @@ These are tested on generated strokes, with any options. The lengths allow for t
 These are tested on examples, or on generated strokes with most options left at their defaults.
 - The ink covers the whole of an offered shape, and keeps within the tolerance between its own points too.
 - An offer's points follow its shape, and good figures of each kind do get offered. That's at least 95 in 100 shaky boxes, triangles and ovals.
+- A box or a triangle that's 20 across is offered wherever it's begun, even if it's 1,000 times as long (tests/slivers.tests).
 - The winner is the one that the rules name, but for an exact tie, which isn't tested. It's leveled when it should be, and its angle is in range.
 - A scratching out that's no wider than twice the tolerance is never a rectangle, an ellipse or a triangle.
 - A preview during a pause takes under 4 ms for 2,000 samples, and under a second for 200,000, apart from the limit above (test/long_figures.stet).

@@ -7,7 +7,7 @@ import ./ellipse
 import ./options { Options }
 import ./outline
 import ./pen { Point, Position, Sample }
-import ./readings
+import ./readings { Piece }
 import ./rectangle
 import ./shape { Circle, Kind, Line, Shape }
 import ./tilt
@@ -44,6 +44,7 @@ pub fn offer(samples: [Sample], ink: [Point], path: [Point], options: Options) -
     path,
     spread,
     readings: readings.along(path, steps),
+    pieces: readings.pieces(path, steps, spread.stoutness()),
     tolerance,
     // Any blot would fit a shape that's no bigger than the tolerance around it.
     min_extent: 2.0 * max(tolerance, options.still_radius),
@@ -61,6 +62,7 @@ data Drawing {
   path: [Point],
   spread: Spread,
   readings: List<Position>,
+  pieces: List<Piece>,
   tolerance: F64,
   min_extent: F64,
   width: F64,
@@ -133,8 +135,8 @@ fn Drawing.proposal(self, kind: Kind) -> Shape? {
       fitted = try ellipse.fit(@readings, @spread.middle, @spread.axis())
       :ellipse(fitted.with_tips_near(@ink, @tolerance))
     }
-    :rectangle => :rectangle(try rectangle.fit(@readings))
-    :triangle => :triangle((try triangle.fit(@readings)).with_tips_near(@ink, @tolerance))
+    :rectangle => :rectangle(try rectangle.fit(@pieces))
+    :triangle => :triangle((try triangle.fit(@pieces)).with_tips_near(@ink, @tolerance))
   }
 }
 
@@ -223,7 +225,10 @@ fn lengths_around(steps: [F64]) -> List<F64> {
 // The direction in which the ink spreads most.
 fn Spread.axis(self) -> Position { tilt.direction(tilt.half_angle(vec2(@xx - @yy, 2.0 * @xy))) }
 
-// The line along that axis, cut off level with the ink's two ends.
+// For a thin figure, this is about its width over its length.
+fn Spread.stoutness(self) -> F64 { (@xx * @yy - @xy * @xy).abs().sqrt() / (@xx + @yy) }
+
+// The line along the axis, cut off level with the ink's two ends.
 fn Spread.line(self, ink: [Point]) -> Line? {
   [first, .., last] = ink else return none
   axis = @axis()

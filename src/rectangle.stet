@@ -1,5 +1,6 @@
 import vectors { vec2 }
 import ./pen { Position }
+import ./readings { Piece }
 import ./sides
 import ./tilt
 
@@ -19,30 +20,30 @@ internal fn Rectangle.outline(self) -> List<Position> {
   )
 }
 
-// Starts from a box around the readings, and moves its sides onto them by least squares.
-pub fn fit(readings: [Position]) -> Rectangle? {
+// Starts from a box around the pieces, and moves its sides onto them by least squares.
+pub fn fit(pieces: [Piece]) -> Rectangle? {
   // One of these directions is a diagonal, and gives a larger box.
-  [a, b, c] = try sides.far_corners(readings)
-  boxes = [b - a, c - b, a - c].map(way => box_around(readings, way.y.atan2(way.x)))
+  [a, b, c] = try sides.far_corners(pieces)
+  boxes = [b - a, c - b, a - c].map(way => box_around(pieces, way.y.atan2(way.x)))
   var rectangle = try boxes.min_by(box => box.width * box.height)
-  for _ in 0..sides.refinements { rectangle = try rectangle.refined(readings) }
+  for _ in 0..sides.refinements { rectangle = try rectangle.refined(pieces) }
   rectangle
 }
 
-fn box_around(readings: [Position], angle: F64) -> Rectangle {
+fn box_around(pieces: [Piece], angle: F64) -> Rectangle {
   back = tilt.direction(-angle)
   var low = vec2(F64.infinity(), F64.infinity()), high = -low
-  for reading in readings {
-    low = low.min(reading.rotate(back))
-    high = high.max(reading.rotate(back))
+  for piece in pieces {
+    low = low.min(piece.end.rotate(back))
+    high = high.max(piece.end.rotate(back))
   }
 
   center = low.mix(high, 0.5).rotate(tilt.direction(angle))
   Rectangle { center, width: high.x - low.x, height: high.y - low.y, angle }
 }
 
-fn Rectangle.refined(self, readings: [Position]) -> Rectangle? {
-  found = try sides.along(@outline(), readings)
+fn Rectangle.refined(self, pieces: [Piece]) -> Rectangle? {
+  found = try sides.along(@outline(), pieces)
   [top, right, bottom, left] = found else return none
   top_angle = tilt.half_angle(top.stretch + bottom.stretch - left.stretch - right.stretch)
   along = tilt.direction(top_angle)

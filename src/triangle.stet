@@ -1,4 +1,5 @@
 import ./pen { Point, Position, no_longer_than }
+import ./readings { Piece }
 import ./shape { Line }
 import ./sides { Side }
 import ./tilt
@@ -34,11 +35,11 @@ internal fn Triangle.outline(self) -> List<Position> {
   [a, b, c, a]
 }
 
-// Starts from the furthest readings, and moves the sides onto the rest by least squares.
-pub fn fit(readings: [Position]) -> Triangle? {
-  var triangle = Triangle { corners: try sides.far_corners(readings) }
+// Starts from the furthest pieces, and moves the sides onto the rest by least squares.
+pub fn fit(pieces: [Piece]) -> Triangle? {
+  var triangle = Triangle { corners: try sides.far_corners(pieces) }
   for _ in 0..sides.refinements {
-    found = try sides.along(triangle.outline(), readings)
+    found = try sides.along(triangle.outline(), pieces)
     [a, b, c] = found else return none
     triangle.corners = [try crossing(c, a), try crossing(a, b), try crossing(b, c)]
   }

@@ -6,9 +6,9 @@ import ./sketches { recognized, recognized_when_bowed }
 
 test "limit: a small figure is often no shape, or another kind" {
   (kind, low, high, count) = each(
-    (Kind.rectangle, 16.0, 20.0, 80),
+    (Kind.rectangle, 16.0, 20.0, 79),
     (Kind.rectangle, 20.0, 25.0, 100),
-    (Kind.triangle, 20.0, 25.0, 84),
+    (Kind.triangle, 20.0, 25.0, 83),
     (Kind.triangle, 25.0, 30.0, 100),
     (Kind.circle, 8.0, 10.0, 69),
     (Kind.circle, 12.5, 15.0, 100),
@@ -22,7 +22,7 @@ test "limit: a small figure is often no shape, or another kind" {
 test "limit: a polygon whose corners are far off is often no shape" {
   (kind, slip, count) = each(
     (Kind.rectangle, 4.0, 100),
-    (Kind.rectangle, 8.0, 79),
+    (Kind.rectangle, 8.0, 78),
     (Kind.triangle, 4.0, 100),
     (Kind.triangle, 8.0, 85),
   )
@@ -42,7 +42,7 @@ test "limit: the fit can miss a figure that bows by most of the tolerance" {
 }
 
 test "limit: a small ring is within the tolerance of a polygon" {
-  (kind, widest) = each((Kind.rectangle, 58.0), (Kind.triangle, 40.0))
+  (kind, widest) = each((Kind.rectangle, 59.0), (Kind.triangle, 38.0))
   (width, is_offered) = each((widest, true), (widest + 1.0, false))
   offer = offer_for(oval(width / 2.0, width / 2.0), Options { shape_kinds: [kind] })
   expect (offer is not none) == is_offered
@@ -70,7 +70,7 @@ fn rounded_square(roundness: F64) -> List<Sample> {
 }
 
 test "limit: a figure that's halfway between two kinds flickers between them" {
-  expect changes_in_hold(turned(rounded_square(0.5125), 10.0)) > 80
+  expect changes_in_hold(turned(rounded_square(0.51), 10.0)) > 80
   for roundness in [0.5, 0.53] {
     expect changes_in_hold(turned(rounded_square(roundness), 10.0)) == 0
   }
@@ -82,7 +82,7 @@ test "limit: so does an oval that's just long enough to beat a circle" {
 }
 
 test "limit: a box at about 5° flickers between level and tilted" {
-  expect changes_in_hold(turned(box(100.0, 50.0), 4.9)) > 80
+  expect changes_in_hold(turned(box(100.0, 50.0), 4.874)) > 80
   for degrees in [4.8, 5.0] {
     expect changes_in_hold(turned(box(100.0, 50.0), degrees)) == 0
   }
