@@ -147,7 +147,7 @@ demo/main.stet draws seven shaky strokes, and prints a picture of them before, d
 - A shape is only offered during a pause. One begins when the pen is still: it has been within `still_radius` of its latest sample for the hold time, and silence counts as staying put. It lasts until a sample lands more than twice `still_radius` from where the pen was last still.
 - Throughout a pause, every preview looks for a shape afresh, and offers the one that it finds. Finding one is only tested. So it isn't proved that an offer stays, or stays the same, while more samples come.
 - An offer is always of a kind that's in `shape_kinds`.
-- For the same samples and ink, allowing more kinds never turns an offer into none. That the kinds don't affect the ink is only tested.
+- For the same samples, allowing more kinds never turns an offer into none.
 - The offer is bit-for-bit the same with any taper or none.
 - A taper never moves, drops or reorders a point of the finished stroke, never widens one, and never takes one below `min_width`. This assumes that widths are in range without a taper, and are never NaN, which is only tested.
 - With no taper, no point of the finished stroke is thinned or added for one.

@@ -66,7 +66,7 @@ pub type Stroke {
 }
   // The ink depends only on the options and the samples, and not on how those were batched.
   claim identical(
-    tracer.replay(without_taper(@options), @samples),
+    tracer.replay(for_tracing(@options), @samples),
     some(tracer.Replay { tracer: @tracer, settled: @taper.ink, sources: @sources }),
   )
 
@@ -91,7 +91,7 @@ pub fn Stroke.new(options: Options = Options {}) -> Stroke {
   Stroke {
     options,
     samples: [],
-    tracer: Tracer.new(without_taper(options)),
+    tracer: Tracer.new(for_tracing(options)),
     taper: Taper.new(),
     sources: [],
     checkpoint: pause.Checkpoint.new(),
@@ -99,8 +99,9 @@ pub fn Stroke.new(options: Options = Options {}) -> Stroke {
   }
 }
 
-// The tracer isn't told of the taper, so its ink, and any shape that fits it, can't depend on one.
-fn without_taper(options: Options) -> Options { Options { ..options, taper: none } }
+// Tracing and steadying aren't told of the taper or the allowed kinds, so the ink that shapes are
+// fitted to can't depend on either.
+fn for_tracing(options: Options) -> Options { Options { ..options, taper: none, shape_kinds: [] } }
 
 // Adds a batch of samples, and returns the points that have newly settled. If any sample is bad,
 // the whole batch is refused and the stroke is left as it was.
@@ -202,5 +203,5 @@ internal fn Stroke.untapered(self) -> List<Point> { @taper.ink + @tracer.remaind
 // That ink without the trembling of its pauses. Shapes are fitted to this.
 internal fn Stroke.steadied(self) -> List<Point> {
   tail = @tracer.remainder()
-  steadying.path(@samples, @taper.ink + tail.points, @sources + tail.sources, @options)
+  steadying.path(@samples, @taper.ink + tail.points, @sources + tail.sources, for_tracing(@options))
 }

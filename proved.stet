@@ -13,8 +13,7 @@ pub proof fn batching_is_ignored(one: Stroke, other: Stroke, now: Duration) {
   claim identical(one.preview(now).offer, other.preview(now).offer)
 }
 
-// The two strokes differ only in the kinds that they allow. That they then have the same ink is
-// taken as given here, and is tested in tests/choice.tests.
+// The two strokes differ only in the kinds that they allow.
 pub proof fn more_kinds_keep_an_offer(fewer: Stroke, more: Stroke, now: Duration) {
   require identical(more.options, Options {
     ..fewer.options,
@@ -22,7 +21,7 @@ pub proof fn more_kinds_keep_an_offer(fewer: Stroke, more: Stroke, now: Duration
   })
 
   require every kind in fewer.options.shape_kinds { more.options.shape_kinds.has(kind) }
-  require identical(fewer.samples, more.samples), identical(fewer.untapered(), more.untapered())
+  require identical(fewer.samples, more.samples)
 
   claim if fewer.preview(now).offer is not none { more.preview(now).offer is not none }
 }
