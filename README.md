@@ -130,7 +130,7 @@ An ellipse's preview can take over 4 ms for 2,000 samples if those are very spar
 
 A preview's tail has all the ink that a taper could still change, which is the whole stroke if `taper` is half its length or more. That costs up to 1 ms for each 30,000 points, or about 13 ms for 200,000 scattered samples, and you have to paint them on each frame. Adding samples stays fast.
 
-A contrived hold can be slow, if a huge number of samples come within one hold time and each only just misses being still, in a direction of its own. With 100,000 on a circle of radius 3 and then 100,000 on one of radius 1.001, all at one time, adding them takes about a second. At 1.000001 it takes 12 s, and a nearer miss can take longer.
+A contrived hold can be slow, if a huge number of samples come within one hold time and each only just misses being still, in a direction of its own. With 100,000 on a circle of radius 3 and then 100,000 on one of radius 1.001, all at one time, adding them takes about a second. At 1.000001 it takes 12 s, and a nearer miss can take longer. Each later preview in a pause searches that hold again, which takes about 0.1 s and 3 s.
 
 ## The demo
 demo/main.stet draws seven shaky strokes, and prints a picture of them before, during and after. Its last two rows show them as a mouse would draw them, blunt and tapered.
