@@ -141,6 +141,14 @@ pub fn offer_for(samples: [Sample], options: Options = Options {}, wait: Duratio
   stroke_of(samples, options).preview(samples[samples.size - 1].time + wait).offer
 }
 
+// Whether the pen was near its latest sample throughout the hold time that ends at `moment`.
+pub fn is_still_at(moment: Duration, samples: [Sample], options: Options) -> Bool {
+  here = samples[samples.size - 1].position()
+  first = samples.find_last_where(sample => sample.time <= moment - options.hold_time)
+  first is some(at)
+    and samples[at..].all(sample => (sample.position() - here).length() <= options.still_radius)
+}
+
 // Measures both ways between the two drawings, with none of the package's geometry.
 pub fn expect_close_if_offered(samples: [Sample], tolerance: F64, kinds: [Kind] = Kind.all) {
   options = Options { shape_tolerance: tolerance, shape_kinds: kinds }

@@ -3,7 +3,7 @@ import ink { BadSample, Options, Sample, Stroke }
 import math { tau }
 import random
 import vectors { vec2 }
-import ./hand { sample_at, stroke_of }
+import ./hand { is_still_at, sample_at, stroke_of }
 
 // It ends at (200, 0) at 500 ms, and its sample before that is just within the still radius.
 fn line() -> List<Sample> { List.filled_by(51, at => on_axis(4.0 * F64(at), 10ms * at)) }
@@ -91,14 +91,6 @@ test "slow tracing is never a pause" {
     _ = stroke.add([on_axis(0.1 * F64(at), 10ms * at)])
     expect not is_line_offered(stroke, 10ms * at)
   }
-}
-
-// Whether the pen was near its latest sample throughout the hold time that ends at `moment`.
-fn is_still_at(moment: Duration, samples: [Sample], options: Options) -> Bool {
-  here = samples[samples.size - 1].position()
-  first = samples.find_last_where(sample => sample.time <= moment - options.hold_time)
-  first is some(at)
-    and samples[at..].all(sample => (sample.position() - here).length() <= options.still_radius)
 }
 
 // The rule in NOTES.md, worked out slowly from the whole stroke.
