@@ -28,7 +28,7 @@ None.
 - A turn is abrupt if the pen makes 52° of it at one sample, or at two in a row. A more gradual one is a curve, however far it turns.
 - Between curved sides, the turn is between their directions where they meet. Each has to follow an arc for one `smoothing`, with at least that radius, and the straight lines across those stretches have to turn by 45°. Other sides are judged as if they were straight.
 - A turn is measured after close samples are merged, which can blunt it. So a slow pen's corner can take 70°, or 105° in writing that's two thirds of `smoothing`. At about half of `smoothing` or less, even a sharper one may be rounded.
-- A fast pen's corner can fall between two samples, which then show two gentler turns. So from about 500 units a second at 125 samples a second, a right angle may be rounded. A jitter of 1 also hides about one right angle in 50.
+- A fast pen's corner can fall between two samples, which then show two gentler turns. So from about 500 units a second at 125 samples a second, a right angle may be rounded. A jitter of 1 also hides about one right angle in 50, and a shaky hand can sharpen a gentler turn into a corner.
 - Corners and small writing win over a large tremor, which looks like them. To steady one, the caller raises `smoothing`.
 - Smoothing is halved at a speed of one `smoothing` length in 40 ms, which is 300 units a second by default.
 - That speed leaves out a tremor. It goes by the pen's straight distance, or by the path of a point that's towed an eighth of `smoothing` behind the pen, if that's longer. So going around a small loop counts as moving.

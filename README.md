@@ -84,6 +84,7 @@ The defaults suit a tremor of up to about 1.4 units each way. These figures are 
   - At a height of 3 and 20 units a second, it keeps about 70% of its wobble, which is worse than the 60% that's kept at 100 units a second.
 - **A wide tremor delays an offer, or prevents it.** A pause can only begin at a moment when the latest sample is within `still_radius` of the whole swing. With the default, an offer is under 0.2 s late up to a height of 2. From about 2.5 it can be seconds late or never come, depending on where the samples fall in the swing, and from 2.9 it never comes. Once it has come, it stays. For a wider tremor, set `still_radius` to twice the height. `shape_tolerance` has to cover the swing from its middle, which takes one and a half times the height.
 - **A rest that's too shaky to be a pause counts as drawing.** So it can still widen an offer, move it or wear it into another kind, and more the longer it lasts. A larger `still_radius` makes it a pause.
+- **A line's end can't be told from a swing that takes it in.** So if the pen pauses and trembles that near an end, the line stops at the middle of the swing.
 
 Samples can't always tell a tight curve from a corner or a tremor. These sizes are for the default `smoothing`, and scale with it.
 
