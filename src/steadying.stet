@@ -9,7 +9,7 @@ import ./rests
 const min_crossings = 2.5
 
 // One swing may go this part of that diagonal further than the pen otherwise does.
-const max_overshoot = 0.1
+const max_overshoot = 0.08
 
 // This takes in several swings of a tremor.
 const swinging_time = 500ms
@@ -82,11 +82,15 @@ fn hovering_place(resting: [Sample], end: Sample) -> Position? {
   swinging = resting[from..to]
   if not is_trembling(swinging) { return none }
 
+  // The nearer half gives the swing's size, since the further half may have the way in or out.
   (earlier, later) = span_around(end.time, swinging_time / 2, resting)
+  swing = try Bounds.of(resting[earlier..later])
+  margin = max_overshoot * swing.diagonal()
   others = if earlier > 0 { resting[..earlier] } else { resting[later..] }
-  overshoot = (try Bounds.of(others)).distance_to(end.position())
-  if overshoot > max_overshoot * (try Bounds.of(swinging)).diagonal() { return none }
-  mean(swinging.map(sample => sample.position()))
+  if (try Bounds.of(others)).distance_to(end.position()) > margin { return none }
+  mean(
+    swinging.map(sample => sample.position()).filter(place => swing.distance_to(place) <= margin)
+  )
 }
 
 // Where the samples that are within the limit of a time begin and end.

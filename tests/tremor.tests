@@ -180,12 +180,7 @@ fn held_offer(samples: [Sample]) -> Offer {
   stroke_of(samples, options).preview(1h).offer else panic("no offer")
 }
 
-test "a rest counts for little in a shape, wherever it is and however long" (
-  is_oval: Bool,
-  place: u8,
-  length: u8,
-  height: u8,
-) {
+fn expect_rest_counts_for_little(is_oval: Bool, place: u8, length: u8, height: u8) {
   samples = if is_oval {
     around(60.0, 1.0, 100).map(sample => Sample { ..sample, x: sample.x * 1.2 })
   } else {
@@ -200,4 +195,18 @@ test "a rest counts for little in a shape, wherever it is and however long" (
     expect (rested.points[index].position() - point.position()).length() < 1.0
     expect rested.points[index].width.is_near(point.width, 0.15)
   }
+}
+
+test "a rest counts for little in a shape, wherever it is and however long" (
+  is_oval: Bool,
+  place: u8,
+  length: u8,
+  height: u8,
+) {
+  expect_rest_counts_for_little(is_oval, place, length, height)
+}
+
+test "the way in to a short rest, at or near a line's end, isn't taken for part of its swing" {
+  expect_rest_counts_for_little(false, 253, 20, 196)
+  expect_rest_counts_for_little(false, 255, 16, 255)
 }
