@@ -14,6 +14,9 @@ const max_overshoot = 0.08
 // This takes in several swings of a tremor.
 const swinging_time = 500ms
 
+// This many samples show how far the pen otherwise goes, and keep a long hold's frames cheap.
+const max_compared = 4096
+
 // `sources` has the index of each point's sample.
 pub fn path(samples: [Sample], ink: [Point], sources: [Size], options: Options) -> List<Point> {
   require sources.size == ink.size
@@ -22,13 +25,18 @@ pub fn path(samples: [Sample], ink: [Point], sources: [Size], options: Options) 
   var points = List<Point>(), done: Size = 0
   for rest in rests.find(samples, options) {
     resting = samples[rest.from..rest.to]
-    if not is_trembling(resting) { continue }
+    if not is_trembling(resting, options.still_radius) { continue }
 
     from = done + sources[done..].partition_point(source => source < rest.from)
     to = from + sources[from..].partition_point(source => source < rest.to)
-    start = if rest.from == 0 { hovering_place(resting, resting[0]) } else { none }
+    start = if rest.from == 0 {
+      hovering_place(resting, resting[0], options.still_radius)
+    } else {
+      none
+    }
+
     end = if rest.to == samples.size {
-      hovering_place(resting, resting[resting.size - 1])
+      hovering_place(resting, resting[resting.size - 1], options.still_radius)
     } else {
       none
     }
@@ -77,16 +85,21 @@ fn point_at(place: Position, width: F64) -> Point { Point { x: place.x, y: place
 
 // The middle of the pen's swing, if the sample at this end of the rest is just a part of it.
 // Returns none if the pen wasn't trembling, or if it got somewhere new.
-fn hovering_place(resting: [Sample], end: Sample) -> Position? {
+fn hovering_place(resting: [Sample], end: Sample, still_radius: F64) -> Position? {
   (from, to) = span_around(end.time, swinging_time, resting)
   swinging = resting[from..to]
-  if not is_trembling(swinging) { return none }
+  if not is_trembling(swinging, still_radius) { return none }
 
   // The nearer half gives the swing's size, since the further half may have the way in or out.
   (earlier, later) = span_around(end.time, swinging_time / 2, resting)
   swing = try Bounds.of(resting[earlier..later])
   margin = max_overshoot * swing.diagonal()
-  others = if earlier > 0 { resting[..earlier] } else { resting[later..] }
+  others = if earlier > 0 {
+    resting[..earlier].last_items(max_compared)
+  } else {
+    resting[later..].first_items(max_compared)
+  }
+
   if (try Bounds.of(others)).distance_to(end.position()) > margin { return none }
   mean(
     swinging.map(sample => sample.position()).filter(place => swing.distance_to(place) <= margin)
@@ -101,14 +114,16 @@ fn span_around(time: Duration, limit: Duration, samples: [Sample]) -> (Size, Siz
   (from, from + samples[from..].partition_point(sample => sample.time - time <= limit))
 }
 
-fn is_trembling(samples: [Sample]) -> Bool {
-  bounds = Bounds.of(samples) else return false
+fn is_trembling(samples: [Sample], still_radius: F64) -> Bool {
+  // No rest's box is larger than this, so most of a long one needn't be measured.
+  max_diagonal = 4.0 * still_radius * 2.0.sqrt()
   var length = 0.0
   for at in 1..samples.size {
     length += (samples[at].position() - samples[at - 1].position()).length()
+    if length > min_crossings * max_diagonal { return true }
   }
 
-  length > min_crossings * bounds.diagonal()
+  Bounds.of(samples) is some(bounds) and length > min_crossings * bounds.diagonal()
 }
 
 data Bounds { low: Position, high: Position }
