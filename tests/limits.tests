@@ -41,6 +41,19 @@ test "limit: the fit can miss a figure that bows by most of the tolerance" {
   expect recognized_when_bowed(kind, samples, 5.0) == count
 }
 
+test "limit: a corner very near an end is rounded, which can cost a box its offer" {
+  fine = Options { shape_tolerance: 1.0 }
+  (x, options, kind) = each<(F64, Options, Kind?)>(
+    (1.0, fine, :rectangle),
+    (2.5, fine, none),
+    (3.0, fine, :rectangle),
+    (2.5, Options {}, :rectangle),
+  )
+
+  samples = walk([(x, 0.0), (200.0, 0.0), (200.0, 100.0), (0.0, 100.0), (0.0, 0.0), (x, 0.0)])
+  expect offer_for(samples, options)?.shape.kind() == kind
+}
+
 test "limit: a small ring is within the tolerance of a polygon" {
   (kind, widest) = each((Kind.rectangle, 59.0), (Kind.triangle, 38.0))
   (width, is_offered) = each((widest, true), (widest + 1.0, false))

@@ -1,6 +1,10 @@
+// The tip is a short guess at where the pen goes next. The tests whose titles begin with "limit"
+// mark what README.md lists under Limits, so change the two together.
 import ink { Options, Point, Sample, Stroke }
 import vectors { vec2 }
-import ./hand { Move, Spot, around, rounding, sample_at, scribble, shaken, stroke_of, through }
+import ./hand {
+  Move, Spot, around, rounding, sample_at, scribble, shaken, stroke_of, through, visiting,
+}
 
 // The predicted points, a given time after the last sample.
 fn tip_after(samples: [Sample], wait: Duration = 0s, options: Options = Options {}) -> List<Point> {
@@ -147,4 +151,31 @@ test "any tip is short, and none of it is in the finished stroke" (moves: List<M
   drawn = preview.tail.size - preview.predicted
   expect stroke.finish() == stroke.settled + preview.tail[..drawn]
   expect preview.tail[drawn..].all(point => (point.position() - last.position()).length() < 24.001)
+}
+
+test "limit: a larger still radius takes away a slower pen's tip" {
+  (still_radius, too_slow, fast_enough) =
+    each((4.0, 120.0, 130.0), (6.0, 180.0, 190.0), (10.0, 310.0, 320.0))
+  (speed, predicted) = each((too_slow, 0), (fast_enough, 4))
+  samples = visiting(List.filled_by(101, at => vec2(speed * F64(at) / 100.0, 0.0)))
+  expect tip_after(samples, 0s, Options { still_radius }).size == predicted
+}
+
+// Ten bursts from a pen that goes 4 units every 8 ms. Within each, the stamps are `spacing` apart.
+fn in_bursts(burst_size: Int, spacing: Duration) -> List<Sample> {
+  List.filled_by(10 * burst_size, at => {
+    within = at % burst_size
+    sample_at(vec2(4.0 * F64(at), 0.0), 8ms * (at - within) + spacing * within)
+  })
+}
+
+test "limit: bursts that are stamped as they arrive throw the tip too far" {
+  (burst_size, length) = each((4, 14.0), (6, 21.3))
+  samples = in_bursts(burst_size, 50us)
+  expect (tip_end(samples).x - samples[samples.size - 1].x).is_near(length, 0.1)
+}
+
+test "bursts whose samples share a time don't throw the tip too far" {
+  samples = in_bursts(each(4, 6), 0s)
+  expect (tip_end(samples).x - samples[samples.size - 1].x).is_near(8.0, 0.1)
 }

@@ -1,4 +1,5 @@
-// Trembling during a pause barely changes an offer, and creeping still draws one.
+// Trembling during a pause barely changes an offer, and creeping still draws one. The test whose
+// title begins with "limit" marks what README.md lists under Limits, so change the two together.
 import ink { Kind, Offer, Options, Sample }
 import math { tau }
 import random { Rng }
@@ -42,12 +43,22 @@ test "an offer keeps its width in every frame of a long, shaky hold" {
   expect has_come
 }
 
-test "a line keeps its width after a shaky rest in its middle" {
-  samples = light(walk([(0.0, 0.0), (100.0, 0.0)]))
-    + shaky_hold(vec2(100.0, 0.0), 10, 2.5)
-    + light(walk([(102.0, 0.0), (200.0, 0.0)]))
+fn line_with_middle_rest(height: F64) -> List<Sample> {
+  in_turn(
+    light(walk([(0.0, 0.0), (100.0, 0.0)]))
+      + shaky_hold(vec2(100.0, 0.0), 10, height)
+      + light(walk([(102.0, 0.0), (200.0, 0.0)]))
+  )
+}
 
-  expect is_light(offer_for(in_turn(samples)), :line)
+test "a line keeps its width after a shaky rest in its middle" {
+  expect is_light(offer_for(line_with_middle_rest(2.5)), :line)
+}
+
+test "limit: a rest that's too shaky to be a pause widens a line" {
+  (options, width) = each((Options {}, 3.2), (Options { still_radius: 6.0 }, 1.6))
+  offer = offer_for(line_with_middle_rest(3.0), options) else panic("no offer")
+  expect offer.shape is :line(_) and offer.points.all(point => point.width.is_near(width, 0.1))
 }
 
 test "a pen that creeps so slowly that it's paused still draws a line" {

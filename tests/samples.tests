@@ -47,5 +47,21 @@ test "time can repeat between batches, but can't go back" {
   }
 }
 
+test "a refusal names a bad coordinate first, then a bad pressure, and then a bad time" {
+  (x, pressure, message) = each(
+    (2e12, 2.0, "sample 1 has a coordinate that isn't from -1e12 to 1e12"),
+    (0.0, 2.0, "sample 1 has a pressure that isn't from 0 to 1"),
+    (0.0, 0.5, "sample 1 is earlier than the one before it"),
+  )
+
+  var stroke = Stroke.new()
+  _ = stroke.add([first, Sample { x, y: 0.0, pressure, time: 0s }]) catch failure {
+    expect "{failure}" == message
+    return
+  }
+
+  panic("the batch was accepted")
+}
+
 expect "{BadSample { index: 3, flaw: :pressure_out_of_range }}"
   == "sample 3 has a pressure that isn't from 0 to 1"

@@ -1,6 +1,7 @@
 // The rules that hold for any stroke at all.
 import ink { Options, Point, Sample, Stroke }
-import ./hand { Move, distance_to_path, ink_of, scribble, shaken, stroke_of, through }
+import vectors { vec2 }
+import ./hand { Move, box, distance_to_path, ink_of, scribble, shaken, stroke_of, through }
 
 fn expect_batching_ignored(samples: [Sample], sizes: [u8], options: Options) {
   var stroke = Stroke.new(options), returned = List<Point>(), done = 0
@@ -24,6 +25,17 @@ test "batching and frames change nothing" (moves: List<Move>, sizes: List<u8>) {
 
 test "nor do they with a taper" (moves: List<Move>, sizes: List<u8>, taper: u8) {
   expect_batching_ignored(scribble(moves), sizes, Options { taper: F64(taper) + 0.5 })
+}
+
+test "finishing changes nothing, and the stroke can go on" {
+  samples = box(200.0, 100.0)
+  var stroke = stroke_of(samples[..101])
+  first_side = stroke.finish()
+  expect stroke.finish() == first_side and first_side.last()?.position() == vec2(200.0, 0.0)
+
+  _ = stroke.add(samples[101..])
+  whole = stroke_of(samples)
+  expect stroke.settled == whole.settled and stroke.finish() == whole.finish()
 }
 
 test "the ink starts and ends at the pen, and stays near its path" (moves: List<Move>) {

@@ -2,8 +2,8 @@ import ink { Circle, Line, Options, Sample, Shape, Stroke }
 import math { tau }
 import vectors { vec2 }
 import ./hand {
-  Move, Spot, around, distance_to_path, expect_close_if_offered, largest, offer_for, sample_at,
-  scribble, shaken, stroke_of, through,
+  Move, Spot, around, distance_to_path, expect_close_if_offered, ink_of, largest, offer_for,
+  sample_at, scribble, shaken, stroke_of, through, walk,
 }
 
 fn shaky_line_to(x: F64, y: F64) -> List<Sample> {
@@ -141,6 +141,17 @@ test "a shape has the stroke's mean width, however long the pen lingers" {
   }
 
   expect offer_for(samples) is some(offer) and offer.points[0].width.is_near(2.5, 0.01)
+}
+
+test "a caller's own line fits if it's within the tolerance, and all of it was drawn" {
+  (start, end, tolerance, does_fit) = each(
+    (vec2(0.0, 3.0), vec2(100.0, 3.0), 3.0, true),
+    (vec2(0.0, 3.0), vec2(100.0, 3.0), 2.9, false),
+    (vec2(0.0, 0.0), vec2(200.0, 0.0), 8.0, false),
+  )
+
+  samples = walk([(0.0, 0.0), (100.0, 0.0)])
+  expect Shape.line(Line { start, end }).fits(samples, ink_of(samples), tolerance) == does_fit
 }
 
 // The claims about the tolerance share these two formulas with the code.

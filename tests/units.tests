@@ -1,4 +1,5 @@
 // No length is built into the package, so what the other tests show in pixels holds in any units.
+// It holds whenever the clock began, too.
 import ink { Length, Options, Point, Sample }
 import ./hand {
   Move, around, box, oval, scaled, scribble, shaken, stroke_of, through, turned, walk,
@@ -62,4 +63,16 @@ test "tips, corners and shapes are the same in other units" {
   )
 
   expect_same_when_scaled(shaken(samples, 1.0), each(1.0 / 1024.0, 1024.0))
+}
+
+test "a stroke is the same whenever its clock began" {
+  shift = each(-1s, -1h, 1s * 1_800_000_000)
+  samples = box(200.0, 100.0)
+  stroke = stroke_of(samples)
+  shifted = stroke_of(samples.map(sample => Sample { ..sample, time: sample.time + shift }))
+  expect shifted.settled == stroke.settled and shifted.finish() == stroke.finish()
+
+  end = samples[samples.size - 1].time
+  expect stroke.preview(end).predicted > 0 and stroke.preview(end + 1s).offer is not none
+  for now in [end, end + 1s] { expect shifted.preview(now + shift) == stroke.preview(now) }
 }
