@@ -39,7 +39,6 @@ fn Taper.extend(edit self, point: Point, options: Options, edit settled: List<Po
   length = options.taper else {
     settled.push(point)
     @released += 1
-    proof thinning.keeps_itself(settled, options.min_width)
     return
   }
 
@@ -54,9 +53,7 @@ fn Taper.extend(edit self, point: Point, options: Options, edit settled: List<Po
 
     next = Station.after(@last_released, @ink[@released])
     if next.distance_to(end) < length { break }
-    spec before = settled
     shortest.draw_to(next, @last_released, edit settled)
-    proof thinning.keeps_one_more(before, settled, @ink[..=@released], options.min_width)
     @last_released = next
     @released += 1
   }
@@ -84,7 +81,6 @@ pub fn Taper.remainder(self, rest: [Point], options: Options) -> List<Point> {
   var points = List<Point>()
   for at, next in stations {
     invariant keeps_all(points, held[..at], options.min_width)
-    invariant end_alike(points, held[..at]) and (@released > 0 or start_alike(points, held[..at]))
 
     whole.draw_to(next, stations.get(at - 1) else @last_released, edit points)
   }

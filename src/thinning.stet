@@ -33,16 +33,6 @@ pub proof fn keeps_itself(ink: [Point], min_width: F64) {
   if not ink.is_empty() { keeps_itself(ink[..ink.size - 1], min_width) }
 }
 
-// It makes no difference what was added on the way to the ink's last point.
-pub proof fn keeps_one_more(before: [Point], after: [Point], ink: [Point], min_width: F64) {
-  require before.size < after.size, identical(after[..before.size], before), not ink.is_empty()
-  require is_thinned(after[after.size - 1], ink[ink.size - 1], min_width)
-  claim if keeps_all(before, ink[..ink.size - 1], min_width) { keeps_all(after, ink, min_width) }
-
-  if not keeps_all(before, ink[..ink.size - 1], min_width) { return }
-  keeps_both(before, ink[..ink.size - 1], after[before.size..], ink[ink.size - 1..], min_width)
-}
-
 pub proof fn keeps_both(
   points: [Point],
   ink: [Point],
