@@ -8,20 +8,20 @@ pub module
 // A panic would cost the user their stroke.
 must not panic
 
-import ./src/ellipse
-import ./src/fitting
+import ./src/freehand/prediction
+import ./src/freehand/tracer { Tracer }
 import ./src/options
-import ./src/outline
-import ./src/pause
+import ./src/pauses/pause
+import ./src/pauses/steadying
 import ./src/pen
-import ./src/prediction
-import ./src/rectangle
-import ./src/shape
-import ./src/steadying
-import ./src/taper { Taper }
-import ./src/thinning
-import ./src/tracer { Tracer }
-import ./src/triangle
+import ./src/shapes/ellipse
+import ./src/shapes/fitting
+import ./src/shapes/outline
+import ./src/shapes/rectangle
+import ./src/shapes/shape
+import ./src/shapes/triangle
+import ./src/tapers/taper { Taper }
+import ./src/tapers/thinning
 
 pub type Options = options.Options
 pub type Length = options.Length

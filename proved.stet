@@ -1,7 +1,7 @@
 // This file is only here for its proofs. It has no "pub module" line, so the package's users can't
 // import it.
 import ./ink { Options, Stroke }
-import ./src/thinning
+import ./src/tapers/thinning
 
 // `add` claims that a stroke's samples are just its batches joined together. So this compares two
 // strokes that were batched in any two ways, with any frames drawn in between.

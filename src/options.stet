@@ -1,4 +1,4 @@
-import ./shape { Kind }
+import ./shapes/shape { Kind }
 
 // A distance in the caller's units. The range keeps its square, and any ratio of two, finite.
 pub type Length = F64 where 1e-9 <= it <= 1e12

@@ -1,0 +1,152 @@
+// Cuts the trembling of a paused pen out of the ink, so that waiting adds nothing to a shape.
+
+import ../options { Options }
+import ../pen { Point, Position, Sample, is_in_order }
+import ./rests
+
+// A trembling pen's path is over this many times the diagonal of the box around it. Going out to a
+// sharp tip and back makes it 2 times, and going around a ring 2.2.
+const min_crossings = 2.5
+
+// One swing may go this part of that diagonal further than the pen otherwise does.
+const max_overshoot = 0.08
+
+// This takes in several swings of a tremor.
+const swinging_time = 500ms
+
+// This many samples show how far the pen otherwise goes, and keep a long hold's frames cheap.
+const max_compared = 4096
+
+// `sources` has the index of each point's sample.
+pub fn path(samples: [Sample], ink: [Point], sources: [Size], options: Options) -> List<Point> {
+  require sources.size == ink.size
+  proved require is_in_order(samples)
+
+  var points = List<Point>(), done: Size = 0
+  for rest in rests.find(samples, options) {
+    resting = samples[rest.from..rest.to]
+    if not is_trembling(resting, options.still_radius) { continue }
+
+    from = done + sources[done..].partition_point(source => source < rest.from)
+    to = from + sources[from..].partition_point(source => source < rest.to)
+    start = if rest.from == 0 {
+      hovering_place(resting, resting[0], options.still_radius)
+    } else {
+      none
+    }
+
+    end = if rest.to == samples.size {
+      hovering_place(resting, resting[resting.size - 1], options.still_radius)
+    } else {
+      none
+    }
+
+    points.extend(ink[done..from])
+    points.append(shortcut(ink[from..to], rest.spot, start, end))
+    done = to
+  }
+
+  points.extend(ink[done..])
+  points
+}
+
+// Keeps a rest's way in toward its spot and its way out, and puts one point for all that's between.
+// If the stroke begins or ends at a place here, that stands for the way in or out.
+fn shortcut(ink: [Point], spot: Position, start: Position?, end: Position?) -> List<Point> {
+  if ink.is_empty() { return [] }
+  distances = ink.map(point => (point.position() - spot).length_squared())
+  var arrival: Size = 0, departure: Size = ink.size - 1
+  while arrival < departure and distances[arrival + 1] < distances[arrival] { arrival += 1 }
+  while arrival < departure and distances[departure - 1] < distances[departure] { departure -= 1 }
+
+  // However hard the pen presses as it waits, it keeps the width that it came with.
+  width = ink[arrival].width
+  var points = List<Point>()
+  if start is some(place) {
+    points.push(point_at(place, width))
+  } else {
+    points.extend(ink[..=arrival])
+  }
+
+  if arrival < departure {
+    points.push(point_at(mean(ink[arrival..=departure].map(point => point.position())), width))
+  }
+
+  if end is some(place) {
+    points.push(point_at(place, width))
+  } else {
+    points.extend(ink[departure..])
+  }
+
+  points
+}
+
+fn point_at(place: Position, width: F64) -> Point { Point { x: place.x, y: place.y, width } }
+
+// The middle of the pen's swing, if the sample at this end of the rest is just a part of it.
+// Returns none if the pen wasn't trembling, or if it got somewhere new.
+fn hovering_place(resting: [Sample], end: Sample, still_radius: F64) -> Position? {
+  (from, to) = span_around(end.time, swinging_time, resting)
+  swinging = resting[from..to]
+  if not is_trembling(swinging, still_radius) { return none }
+
+  // The nearer half gives the swing's size, since the further half may have the way in or out.
+  (earlier, later) = span_around(end.time, swinging_time / 2, resting)
+  swing = try Bounds.of(resting[earlier..later])
+  margin = max_overshoot * swing.diagonal()
+  others = if earlier > 0 {
+    resting[..earlier].last_items(max_compared)
+  } else {
+    resting[later..].first_items(max_compared)
+  }
+
+  if (try Bounds.of(others)).distance_to(end.position()) > margin { return none }
+  mean(
+    swinging.map(sample => sample.position()).filter(place => swing.distance_to(place) <= margin)
+  )
+}
+
+// Where the samples that are within the limit of a time begin and end.
+fn span_around(time: Duration, limit: Duration, samples: [Sample]) -> (Size, Size) {
+  claim result.0 <= result.1 <= samples.size
+
+  from = samples.partition_point(sample => time - sample.time > limit)
+  (from, from + samples[from..].partition_point(sample => sample.time - time <= limit))
+}
+
+fn is_trembling(samples: [Sample], still_radius: F64) -> Bool {
+  // No rest's box is larger than this, so most of a long one needn't be measured.
+  max_diagonal = 4.0 * still_radius * 2.0.sqrt()
+  var length = 0.0
+  for at in 1..samples.size {
+    length += (samples[at].position() - samples[at - 1].position()).length()
+    if length > min_crossings * max_diagonal { return true }
+  }
+
+  Bounds.of(samples) is some(bounds) and length > min_crossings * bounds.diagonal()
+}
+
+data Bounds { low: Position, high: Position }
+
+fn Bounds.of(samples: [Sample]) -> Bounds? {
+  var low = (try samples.first()).position(), high = low
+  for sample in samples {
+    low = low.min(sample.position())
+    high = high.max(sample.position())
+  }
+
+  Bounds { low, high }
+}
+
+fn Bounds.diagonal(self) -> F64 { (@high - @low).length() }
+
+fn Bounds.distance_to(self, position: Position) -> F64 {
+  (position - position.max(@low).min(@high)).length()
+}
+
+// A running mean keeps precision far from the origin.
+fn mean(places: [Position]) -> Position {
+  var middle = Position.zero()
+  for at, place in places { middle += (place - middle) / F64(at + 1) }
+  middle
+}

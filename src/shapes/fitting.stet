@@ -1,0 +1,248 @@
+// Proposes shapes for a stroke by least squares, and chooses among those that are close enough.
+// Which those are is for `Shape.fits_along` and `outline.fits` to say.
+
+import vectors { vec2 }
+import ../options { Options }
+import ../pen { Point, Position, Sample }
+import ./breadth
+import ./ellipse
+import ./outline
+import ./readings { Piece }
+import ./rectangle
+import ./shape { Circle, Kind, Line, Shape }
+import ./tilt
+import ./triangle
+
+// An ellipse is nearly always nearer than a circle. So if both fit, its long radius has to be this
+// many times its short one.
+const min_elongation = 1.25
+
+// A shape that the caller may draw in place of the whole stroke.
+pub data Offer {
+  shape: Shape,
+  // The shape as ink, at the stroke's mean width.
+  points: List<Point>,
+}
+
+// Shapes are proposed for the path, which is the ink without its pauses' trembling. They still have
+// to fit all of the samples and the ink.
+pub fn offer(samples: [Sample], ink: [Point], path: [Point], options: Options) -> Offer? {
+  claim if result is some(offered) {
+    options.shape_kinds.has(offered.shape.kind())
+      and options.shape_tolerance is some(allowed)
+      and offered.shape.has_every_side_in(ink, allowed)
+      and offered.shape.is_near_all(samples, ink, allowed)
+      and outline.is_near_all(offered.points, samples, ink, allowed)
+  }
+
+  tolerance = try options.shape_tolerance
+  steps = readings.step_lengths(path, options.still_radius)
+  spread = try Spread.of(path, steps)
+  drawing = Drawing {
+    samples,
+    ink,
+    path,
+    spread,
+    readings: readings.along(path, steps),
+    pieces: readings.pieces(path, steps, spread.stoutness()),
+    tolerance,
+    // Any blot would fit a shape that's no bigger than the tolerance around it.
+    min_extent: 2.0 * max(tolerance, options.still_radius),
+    // Rounding could take the mean just out of range.
+    width: spread.width.clamp(options.min_width, options.max_width),
+  }
+
+  drawing.best_fit(options.shape_kinds)
+}
+
+// A stroke, and what a shape needs in order to stand for it.
+data Drawing {
+  samples: [Sample],
+  ink: [Point],
+  path: [Point],
+  spread: Spread,
+  readings: List<Position>,
+  pieces: List<Piece>,
+  tolerance: F64,
+  min_extent: F64,
+  width: F64,
+}
+
+fn Drawing.best_fit(self, kinds: [Kind]) -> Offer? {
+  claim if result is some(offered) { kinds.has(offered.shape.kind()) and @is_close_to(offered) }
+  claim (result is not none) == any kind in kinds { @fit_of(kind) is not none }
+
+  if @fit_if_allowed(:line, kinds) is some(line) { return line }
+
+  // Checking a shape costs far more than ranking it, so those after the winner aren't checked.
+  circle = @fit_if_allowed(:circle, kinds)
+  for rival in @rivals(kinds) {
+    if circle is not none and is_nearly_round(rival.shape) { continue }
+    found = if rival.shape is :circle(_) { circle } else { @fit(rival.shape) }
+    if found is not none { return found }
+  }
+
+  none
+}
+
+fn is_nearly_round(shape: Shape) -> Bool {
+  shape is :ellipse(oval) and oval.long_radius() < min_elongation * oval.short_radius()
+}
+
+data Rival { shape: Shape, mean_distance: F64 }
+
+// The proposals for the closed kinds that are allowed, nearest first. A tie keeps the order here.
+fn Drawing.rivals(self, kinds: [Kind]) -> List<Rival> {
+  claim every rival in result {
+    kinds.has(rival.shape.kind()) and identical(@proposal(rival.shape.kind()), some(rival.shape))
+  }
+
+  claim every kind in kinds {
+    if kind != :line and @proposal(kind) is some(shape) {
+      any rival in result { identical(rival.shape, shape) }
+    }
+  }
+
+  var rivals = List<Rival>()
+  for kind in [Kind.circle, :ellipse, :rectangle, :triangle] {
+    if kinds.has(kind) and @proposal(kind) is some(shape) {
+      rivals.push(Rival { shape, mean_distance: @mean_distance(shape) })
+    }
+  }
+
+  rivals.sorted_by(rival => rival.mean_distance)
+}
+
+fn Drawing.mean_distance(self, shape: Shape) -> F64 {
+  var total = 0.0
+  for reading in @readings { total += shape.distance_to(reading) }
+  total / F64(@readings.size)
+}
+
+fn Drawing.fit_if_allowed(self, kind: Kind, kinds: [Kind]) -> Offer? {
+  if kinds.has(kind) { @fit_of(kind) } else { none }
+}
+
+fn Drawing.fit_of(self, kind: Kind) -> Offer? { @fit(try @proposal(kind)) }
+
+fn Drawing.proposal(self, kind: Kind) -> Shape? {
+  claim if result is some(shape) { shape.kind() == kind }
+
+  match kind {
+    :line => :line((try @spread.line(@path)).with_tips_near(@ink, @tolerance))
+    :circle => :circle(try @spread.circle())
+    :ellipse => {
+      fitted = try ellipse.fit(@readings, @spread.middle, @spread.axis())
+      :ellipse(fitted.with_tips_near(@ink, @tolerance))
+    }
+    :rectangle => :rectangle(try rectangle.fit(@pieces))
+    :triangle => :triangle((try triangle.fit(@pieces)).with_tips_near(@ink, @tolerance))
+  }
+}
+
+// Offers the shape level if it can be, and otherwise as it is.
+fn Drawing.fit(self, shape: Shape) -> Offer? {
+  claim if result is some(found) { found.shape.kind() == shape.kind() and @is_close_to(found) }
+
+  if shape.leveled() is some(level) and @offer_of(level) is some(offered) { return offered }
+  @offer_of(shape)
+}
+
+// Every offer is made here. Returns none unless both the shape and its points fit.
+fn Drawing.offer_of(self, shape: Shape) -> Offer? {
+  claim if result is some(offered) { identical(offered.shape, shape) and @is_close_to(offered) }
+
+  if not (shape.least_extent() > @min_extent
+      and shape.fits_along(@path, @samples, @ink, @tolerance)) {
+    return none
+  }
+
+  if shape is not (:line(_) | :circle(_)) and not @is_broad() { return none }
+  points = shape.outline(@tolerance).map(at => Point { x: at.x, y: at.y, width: @width })
+  if not outline.fits(points, @samples, @ink, @tolerance) { return none }
+  Offer { shape, points }
+}
+
+spec fn Drawing.is_close_to(self, offered: Offer) -> Bool {
+  offered.shape.has_every_side_in(@ink, @tolerance)
+    and offered.shape.is_near_all(@samples, @ink, @tolerance)
+    and outline.is_near_all(offered.points, @samples, @ink, @tolerance)
+}
+
+fn Drawing.is_broad(self) -> Bool {
+  breadth.is_over(@min_extent, @samples, @spread.axis().perpendicular())
+}
+
+// The ink's means: of its position, its width, and products of the offsets from that position.
+// Each point counts for the length of ink around it, so a slow part counts no more than a fast one.
+data Spread {
+  middle: Position,
+  width: F64,
+  xx: F64 = 0.0,
+  xy: F64 = 0.0,
+  yy: F64 = 0.0,
+  // The mean of each offset times its squared length.
+  skew: Position = Position.zero(),
+}
+
+// Returns none if the ink has no length.
+fn Spread.of(ink: [Point], steps: [F64]) -> Spread? {
+  require steps.size == ink.size
+
+  origin = (try ink.first()).position()
+  lengths = lengths_around(steps)
+  var total = 0.0, offsets = Position.zero(), widths = 0.0
+  for at, point in ink {
+    length = lengths[at]
+    total += length
+    offsets += (point.position() - origin) * length
+    widths += point.width * length
+  }
+
+  if total == 0.0 { return none }
+  var spread = Spread { middle: origin + offsets / total, width: widths / total }
+  for at, point in ink {
+    share = lengths[at] / total
+    offset = point.position() - spread.middle
+    spread.xx += share * offset.x * offset.x
+    spread.xy += share * offset.x * offset.y
+    spread.yy += share * offset.y * offset.y
+    spread.skew += offset * (share * offset.length_squared())
+  }
+
+  spread
+}
+
+// Half of the step to each point, and half of the step from it.
+fn lengths_around(steps: [F64]) -> List<F64> {
+  claim result.size == steps.size
+
+  var lengths = steps.map(step => step / 2.0)
+  for at in 1..steps.size { lengths[at - 1] += steps[at] / 2.0 }
+  lengths
+}
+
+// The direction in which the ink spreads most.
+fn Spread.axis(self) -> Position { tilt.direction(tilt.half_angle(vec2(@xx - @yy, 2.0 * @xy))) }
+
+// For a thin figure, this is about its width over its length.
+fn Spread.stoutness(self) -> F64 { (@xx * @yy - @xy * @xy).abs().sqrt() / (@xx + @yy) }
+
+// The line along the axis, cut off level with the ink's two ends.
+fn Spread.line(self, ink: [Point]) -> Line? {
+  [first, .., last] = ink else return none
+  axis = @axis()
+  Line {
+    start: @middle + axis * (first.position() - @middle).dot(axis),
+    end: @middle + axis * (last.position() - @middle).dot(axis),
+  }
+}
+
+// Kåsa's fit, which has a closed form and is accurate when the ink goes most of the way around.
+// Returns none if the ink is straight.
+fn Spread.circle(self) -> Circle? {
+  determinant = @xx * @yy - @xy * @xy
+  if not (determinant > 0.0) { return none }
+  offset = vec2(@yy * @skew.x - @xy * @skew.y, @xx * @skew.y - @xy * @skew.x) / (2.0 * determinant)
+  Circle { center: @middle + offset, radius: (offset.length_squared() + @xx + @yy).sqrt() }
+}
