@@ -21,7 +21,7 @@ import ./src/shapes/rectangle
 import ./src/shapes/shape
 import ./src/shapes/triangle
 import ./src/tapers/taper { Taper }
-import ./src/tapers/thinning
+import ./src/tapers/taper_proofs
 
 pub type Options = options.Options
 pub type Length = options.Length
@@ -183,7 +183,7 @@ pub fn Stroke.finish(self) -> List<Point> {
   claim result.size >= @settled.size and identical(result[..@settled.size], @settled)
   claim if @samples.first() is some(first) { pen.starts_at(result, first.position()) }
   claim if @samples.last() is some(last) { pen.ends_at(result, last.position()) }
-  claim thinning.keeps_all(result, @untapered(), @options.min_width)
+  claim taper_proofs.keeps_all(result, @untapered(), @options.min_width)
   claim if @options.taper is none { identical(result, @untapered()) }
   claim prediction.tip never called
   claim never panics

@@ -1,7 +1,7 @@
 // This file is only here for its proofs. It has no "pub module" line, so the package's users can't
 // import it.
 import ./ink { Options, Stroke }
-import ./src/tapers/thinning
+import ./src/tapers/taper_proofs
 
 // `add` claims that a stroke's samples are just its batches joined together. So this compares two
 // strokes that were batched in any two ways, with any frames drawn in between.
@@ -38,5 +38,5 @@ pub proof fn a_taper_only_thins(tapered: Stroke, blunt: Stroke) {
   require identical(blunt.options, Options { ..tapered.options, taper: none })
   require identical(tapered.samples, blunt.samples)
 
-  claim thinning.keeps_all(tapered.finish(), blunt.finish(), tapered.options.min_width)
+  claim taper_proofs.keeps_all(tapered.finish(), blunt.finish(), tapered.options.min_width)
 }

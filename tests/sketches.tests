@@ -87,7 +87,7 @@ pub fn recognized_when_bowed(kind: Kind, samples: [Sample], height: F64) -> Int 
   count
 }
 
-test "a slight bow doesn't lose a thin figure's sharp tips" {
+test "a slight bow doesn't lose a thin figure's sharp ends" {
   wedge = walk([(0.0, 0.0), (300.0, 0.0), (100.0, 36.0), (0.0, 0.0)])
   expect recognized_when_bowed(:triangle, wedge, 2.0) == 100
   expect recognized_when_bowed(:ellipse, oval(150.0, 18.0), 2.0) == 100

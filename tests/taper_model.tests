@@ -126,11 +126,11 @@ test "the end of a vast stroke is tapered as finely as a short one's" {
 
 // A search found these.
 test "short steps between leaps aren't lost in the total" {
-  rest = Move { x: 0, y: 0, size: :write, pressure: 0, wait: 0 }
-  leap = Move { ..rest, size: :leap }
-  tremble = Move { ..rest, size: :tremble }
+  write = Move { x: 0, y: 0, size: :write, pressure: 0, wait: 0 }
+  leap = Move { ..write, size: :leap }
+  tremble = Move { ..write, size: :tremble }
   moves: List<Move> = each(
-    [Move { ..leap, x: 1, y: 2 }, Move { ..rest, pressure: 115 }, Move { ..rest, x: 1 }],
+    [Move { ..leap, x: 1, y: 2 }, Move { ..write, pressure: 115 }, Move { ..write, x: 1 }],
     [Move { ..leap, y: -9, pressure: 120 }, Move { ..tremble, x: 7, y: 1 }],
     [Move { ..leap, x: -55 }, Move { ..tremble, x: 103, y: -1, pressure: 23, wait: 149 }],
   )

@@ -7,14 +7,14 @@ import ./knots { Knot, max_miss, walk_until }
 // Smoothing is halved when the pen covers one smoothing radius in this time.
 const brisk_time = 40ms
 
-// The path is read at this many evenly spaced places on each side of the knot.
-const readings = 16
+// The path is probed at this many evenly spaced places on each side of the knot.
+const probes_per_side = 16
 
 // No knot moves further than this part of the smoothing radius, so that a detail which wasn't
 // recognized as a corner can't be wiped out.
 const max_shift = 0.25
 
-data Reading { position: Position, pressure: F64 }
+data Probe { position: Position, pressure: F64 }
 
 pub fn smoothed(knots: [Knot], at: Size, radius: F64) -> Knot {
   require at < knots.size
@@ -30,12 +30,12 @@ pub fn smoothed(knots: [Knot], at: Size, radius: F64) -> Knot {
 
   // Summing offsets from the knot keeps precision far from the origin.
   var shift = Position.zero(), pressure_shift = 0.0, total = 0.0
-  for step in 1 - readings..readings {
-    fraction = F64(step) / F64(readings)
+  for step in 1 - probes_per_side..probes_per_side {
+    fraction = F64(step) / F64(probes_per_side)
     weight = (1.0 - fraction * fraction).powi(2)
-    reading = read_mirrored(around, knot.along + reach * fraction)
-    shift += (reading.position - knot.position) * weight
-    pressure_shift += (reading.pressure - knot.pressure) * weight
+    probe = probe_mirrored(around, knot.along + reach * fraction)
+    shift += (probe.position - knot.position) * weight
+    pressure_shift += (probe.pressure - knot.pressure) * weight
     total += weight
   }
 
@@ -68,35 +68,35 @@ fn reach_along(around: [Knot], knot: Knot, radius: F64) -> F64 {
   min(wanted, min(room_back, room_ahead))
 }
 
-// Beyond an end, this reads the path turned half a turn about that end. That lets the ink run
+// Beyond an end, this probes the path turned half a turn about that end. That lets the ink run
 // smoothly right up to a pin without pulling away from it.
-fn read_mirrored(path: [Knot], along: F64) -> Reading {
+fn probe_mirrored(path: [Knot], along: F64) -> Probe {
   require not path.is_empty()
 
   first = path[0]
   last = path[path.size - 1]
-  if first.along <= along <= last.along { return read_at(path, along) }
+  if first.along <= along <= last.along { return probe_at(path, along) }
 
   end = if along < first.along { first } else { last }
-  inside = read_at(path, 2.0 * end.along - along)
-  Reading {
+  inside = probe_at(path, 2.0 * end.along - along)
+  Probe {
     position: end.position * 2.0 - inside.position,
     pressure: end.pressure * 2.0 - inside.pressure,
   }
 }
 
-fn read_at(path: [Knot], along: F64) -> Reading {
+fn probe_at(path: [Knot], along: F64) -> Probe {
   require not path.is_empty()
 
   next = path.partition_point(knot => knot.along <= along)
   before = path[max(next - 1, 0)]
   if next == 0 or next == path.size {
-    return Reading { position: before.position, pressure: before.pressure }
+    return Probe { position: before.position, pressure: before.pressure }
   }
 
   after = path[next]
   fraction = (along - before.along) / (after.along - before.along)
-  Reading {
+  Probe {
     position: before.position.mix(after.position, fraction),
     pressure: before.pressure + (after.pressure - before.pressure) * fraction,
   }

@@ -2,10 +2,10 @@
 
 import ../options { Options }
 import ../pen { Point, Position, Sample, is_in_order }
-import ./rests
+import ./stays
 
 // A trembling pen's path is over this many times the diagonal of the box around it. Going out to a
-// sharp tip and back makes it 2 times, and going around a ring 2.2.
+// sharp corner and back makes it 2 times, and going around a ring 2.2.
 const min_crossings = 2.5
 
 // One swing may go this part of that diagonal further than the pen otherwise does.
@@ -23,26 +23,26 @@ pub fn path(samples: [Sample], ink: [Point], sources: [Size], options: Options) 
   proved require is_in_order(samples)
 
   var points = List<Point>(), done: Size = 0
-  for rest in rests.find(samples, options) {
-    resting = samples[rest.from..rest.to]
-    if not is_trembling(resting, options.still_radius) { continue }
+  for stay in stays.find(samples, options) {
+    staying = samples[stay.from..stay.to]
+    if not is_trembling(staying, options.still_radius) { continue }
 
-    from = done + sources[done..].partition_point(source => source < rest.from)
-    to = from + sources[from..].partition_point(source => source < rest.to)
-    start = if rest.from == 0 {
-      hovering_place(resting, resting[0], options.still_radius)
+    from = done + sources[done..].partition_point(source => source < stay.from)
+    to = from + sources[from..].partition_point(source => source < stay.to)
+    start = if stay.from == 0 {
+      hovering_place(staying, staying[0], options.still_radius)
     } else {
       none
     }
 
-    end = if rest.to == samples.size {
-      hovering_place(resting, resting[resting.size - 1], options.still_radius)
+    end = if stay.to == samples.size {
+      hovering_place(staying, staying[staying.size - 1], options.still_radius)
     } else {
       none
     }
 
     points.extend(ink[done..from])
-    points.append(shortcut(ink[from..to], rest.spot, start, end))
+    points.append(shortcut(ink[from..to], stay.spot, start, end))
     done = to
   }
 
@@ -50,7 +50,7 @@ pub fn path(samples: [Sample], ink: [Point], sources: [Size], options: Options) 
   points
 }
 
-// Keeps a rest's way in toward its spot and its way out, and puts one point for all that's between.
+// Keeps a stay's way in toward its spot and its way out, and puts one point for all that's between.
 // If the stroke begins or ends at a place here, that stands for the way in or out.
 fn shortcut(ink: [Point], spot: Position, start: Position?, end: Position?) -> List<Point> {
   if ink.is_empty() { return [] }
@@ -83,21 +83,21 @@ fn shortcut(ink: [Point], spot: Position, start: Position?, end: Position?) -> L
 
 fn point_at(place: Position, width: F64) -> Point { Point { x: place.x, y: place.y, width } }
 
-// The middle of the pen's swing, if the sample at this end of the rest is just a part of it.
+// The middle of the pen's swing, if the sample at this end of the stay is just a part of it.
 // Returns none if the pen wasn't trembling, or if it got somewhere new.
-fn hovering_place(resting: [Sample], end: Sample, still_radius: F64) -> Position? {
-  (from, to) = span_around(end.time, swinging_time, resting)
-  swinging = resting[from..to]
+fn hovering_place(staying: [Sample], end: Sample, still_radius: F64) -> Position? {
+  (from, to) = span_around(end.time, swinging_time, staying)
+  swinging = staying[from..to]
   if not is_trembling(swinging, still_radius) { return none }
 
   // The nearer half gives the swing's size, since the further half may have the way in or out.
-  (earlier, later) = span_around(end.time, swinging_time / 2, resting)
-  swing = try Bounds.of(resting[earlier..later])
+  (earlier, later) = span_around(end.time, swinging_time / 2, staying)
+  swing = try Bounds.of(staying[earlier..later])
   margin = max_overshoot * swing.diagonal()
   others = if earlier > 0 {
-    resting[..earlier].last_items(max_compared)
+    staying[..earlier].last_items(max_compared)
   } else {
-    resting[later..].first_items(max_compared)
+    staying[later..].first_items(max_compared)
   }
 
   if (try Bounds.of(others)).distance_to(end.position()) > margin { return none }
@@ -115,7 +115,7 @@ fn span_around(time: Duration, limit: Duration, samples: [Sample]) -> (Size, Siz
 }
 
 fn is_trembling(samples: [Sample], still_radius: F64) -> Bool {
-  // No rest's box is larger than this, so most of a long one needn't be measured.
+  // No stay's box is larger than this, so most of a long one needn't be measured.
   max_diagonal = 4.0 * still_radius * 2.0.sqrt()
   var length = 0.0
   for at in 1..samples.size {

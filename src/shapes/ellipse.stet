@@ -1,9 +1,9 @@
 import math { tau }
 import vectors { Vec2, vec2 }
 import ../pen { Point, Position }
+import ./ends
 import ./regression { Regression }
 import ./tilt
-import ./tips
 
 // The search for the nearest place usually takes three or four steps.
 const max_search_steps = 64
@@ -111,11 +111,11 @@ pub fn fit(readings: [Position], middle: Position, axis: Position) -> Ellipse? {
   Ellipse { center, first_radius: radii.x, second_radius: radii.y, angle }
 }
 
-internal fn Ellipse.with_tips_near(self, ink: [Point], tolerance: F64) -> Ellipse {
+internal fn Ellipse.with_ends_near(self, ink: [Point], tolerance: F64) -> Ellipse {
   long_axis = if @first_radius < @second_radius { vec2(0.0, 1.0) } else { vec2(1.0, 0.0) }
   way = long_axis.rotate(tilt.direction(@angle))
-  ahead = tips.correction(@center + way * @long_radius(), way, ink, tolerance)
-  behind = tips.correction(@center - way * @long_radius(), -way, ink, tolerance)
+  ahead = ends.correction(@center + way * @long_radius(), way, ink, tolerance)
+  behind = ends.correction(@center - way * @long_radius(), -way, ink, tolerance)
   center = @center + way * ((ahead - behind) / 2.0)
   radii = vec2(@first_radius, @second_radius) + long_axis * ((ahead + behind) / 2.0)
   Ellipse { center, first_radius: radii.x, second_radius: radii.y, angle: @angle }

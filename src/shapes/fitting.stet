@@ -129,14 +129,14 @@ fn Drawing.proposal(self, kind: Kind) -> Shape? {
   claim if result is some(shape) { shape.kind() == kind }
 
   match kind {
-    :line => :line((try @spread.line(@path)).with_tips_near(@ink, @tolerance))
+    :line => :line((try @spread.line(@path)).with_ends_near(@ink, @tolerance))
     :circle => :circle(try @spread.circle())
     :ellipse => {
       fitted = try ellipse.fit(@readings, @spread.middle, @spread.axis())
-      :ellipse(fitted.with_tips_near(@ink, @tolerance))
+      :ellipse(fitted.with_ends_near(@ink, @tolerance))
     }
     :rectangle => :rectangle(try rectangle.fit(@pieces))
-    :triangle => :triangle((try triangle.fit(@pieces)).with_tips_near(@ink, @tolerance))
+    :triangle => :triangle((try triangle.fit(@pieces)).with_ends_near(@ink, @tolerance))
   }
 }
 

@@ -4,10 +4,10 @@ import math { pi, tau }
 import vectors { vec2 }
 import ../pen { Point, Position, Sample }
 import ./ellipse { Ellipse }
+import ./ends
 import ./paths
 import ./rectangle { Rectangle }
 import ./tilt
-import ./tips
 import ./triangle { Triangle }
 
 // A circle or an ellipse is drawn as enough straight pieces that they cut into it by no more than
@@ -172,11 +172,11 @@ internal fn Line.distance_to(self, position: Position) -> F64 {
   offset.cross(span).abs() / span.length()
 }
 
-internal fn Line.with_tips_near(self, ink: [Point], tolerance: F64) -> Line {
+internal fn Line.with_ends_near(self, ink: [Point], tolerance: F64) -> Line {
   way = (@end - @start).normalize_or_zero()
   Line {
-    start: @start - way * tips.correction(@start, -way, ink, tolerance),
-    end: @end + way * tips.correction(@end, way, ink, tolerance),
+    start: @start - way * ends.correction(@start, -way, ink, tolerance),
+    end: @end + way * ends.correction(@end, way, ink, tolerance),
   }
 }
 

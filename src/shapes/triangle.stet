@@ -1,9 +1,9 @@
 import ../pen { Point, Position, no_longer_than }
+import ./ends
 import ./readings { Piece }
 import ./shape { Line }
 import ./sides { Side }
 import ./tilt
-import ./tips
 
 // Moving a corner may shift its sides by this part of the tolerance. With more, a corner that was
 // cut off could pass for one that's drawn.
@@ -55,13 +55,13 @@ fn crossing(one: Side, other: Side) -> Position? {
   if distance.is_finite() { one.middle + way * distance } else { none }
 }
 
-internal fn Triangle.with_tips_near(self, ink: [Point], tolerance: F64) -> Triangle {
+internal fn Triangle.with_ends_near(self, ink: [Point], tolerance: F64) -> Triangle {
   var corners = @corners
   for at, corner in @corners {
     from_next = (corner - @corners[(at + 1) % 3]).normalize_or_zero()
     from_previous = (corner - @corners[(at + 2) % 3]).normalize_or_zero()
     outward = (from_next + from_previous).normalize_or_zero()
-    wanted = outward * tips.correction(corner, outward, ink, tolerance)
+    wanted = outward * ends.correction(corner, outward, ink, tolerance)
     limit = max_side_shift * tolerance / outward.cross(from_next).abs()
     corners[at] += no_longer_than(wanted, limit)
   }

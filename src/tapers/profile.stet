@@ -2,7 +2,7 @@
 
 import ../pen { Point }
 import ./station { Station }
-import ./thinning { is_thinned }
+import ./taper_proofs { is_thinned }
 
 // These two are parts of the reach, and bound how far from it a point can be put by rounding alone.
 // The first allows for adding up the distance. The second keeps a thin point from standing in for a

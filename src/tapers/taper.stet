@@ -4,7 +4,7 @@ import ../options { Options }
 import ../pen { Point }
 import ./profile { Profile }
 import ./station { Station }
-import ./thinning { end_alike, keeps_all, start_alike }
+import ./taper_proofs { end_alike, keeps_all, start_alike }
 
 pub type Taper {
   // Every point that the tracer has settled, at its untapered width.
@@ -59,12 +59,13 @@ fn Taper.extend(edit self, point: Point, options: Options, edit settled: List<Po
   }
 }
 
-// The points that are still held back and then `rest`, tapered as if the ink ended there.
-pub fn Taper.remainder(self, rest: [Point], options: Options) -> List<Point> {
-  claim @leaves(result, rest, options)
+// The points that are still held back and then the tracer's provisional ones, tapered as if the ink
+// ended there.
+pub fn Taper.remainder(self, provisional: [Point], options: Options) -> List<Point> {
+  claim @leaves(result, provisional, options)
 
-  held = @ink[@released..] + rest
-  proof thinning.keeps_itself(held, options.min_width)
+  held = @ink[@released..] + provisional
+  proof taper_proofs.keeps_itself(held, options.min_width)
   length = options.taper else return held
 
   var stations = List<Station>()
@@ -102,24 +103,24 @@ pub spec fn Taper.agrees_with(self, settled: [Point], options: Options) -> Bool 
 pub proof fn completes(
   taper: Taper,
   settled: [Point],
-  rest: [Point],
+  provisional: [Point],
   tail: [Point],
   options: Options,
 ) {
-  require taper.agrees_with(settled, options), taper.leaves(tail, rest, options)
-  claim keeps_all(settled + tail, taper.ink + rest, options.min_width)
-  claim start_alike(settled + tail, taper.ink + rest)
-  claim if options.taper is none { identical(settled + tail, taper.ink + rest) }
+  require taper.agrees_with(settled, options), taper.leaves(tail, provisional, options)
+  claim keeps_all(settled + tail, taper.ink + provisional, options.min_width)
+  claim start_alike(settled + tail, taper.ink + provisional)
+  claim if options.taper is none { identical(settled + tail, taper.ink + provisional) }
 
   done = taper.ink[..taper.released]
-  held = taper.ink[taper.released..] + rest
-  thinning.keeps_both(settled, done, tail, held, options.min_width)
+  held = taper.ink[taper.released..] + provisional
+  taper_proofs.keeps_both(settled, done, tail, held, options.min_width)
 }
 
-// Whether the tail stands for the ink that's held back, and then `rest`.
-pub spec fn Taper.leaves(self, tail: [Point], rest: [Point], options: Options) -> Bool {
+// Whether the tail stands for the ink that's held back, and then the provisional points.
+pub spec fn Taper.leaves(self, tail: [Point], provisional: [Point], options: Options) -> Bool {
   if @released > @ink.size { return false }
-  held = @ink[@released..] + rest
+  held = @ink[@released..] + provisional
   keeps_all(tail, held, options.min_width)
     and end_alike(tail, held)
     and (@released > 0 or start_alike(tail, held))

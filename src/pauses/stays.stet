@@ -6,34 +6,34 @@ import ./pause { has_left }
 import ./stillness
 
 // An unbroken run of samples, none of which is far enough from the spot to end a pause there.
-pub data Rest { spot: Position, from: Size, to: Size }
+pub data Stay { spot: Position, from: Size, to: Size }
 
-// The rests are in order, and take in each pause and the hold time that began it. A creeping pen
+// The stays are in order, and take in each pause and the hold time that began it. A creeping pen
 // has one after another. The last sample is always in one, since a silence may follow it.
-pub fn find(samples: [Sample], options: Options) -> List<Rest> {
+pub fn find(samples: [Sample], options: Options) -> List<Stay> {
   proved require is_in_order(samples)
-  claim every rest in result { rest.from < rest.to <= samples.size }
+  claim every stay in result { stay.from < stay.to <= samples.size }
 
-  var rests = List<Rest>(), searched: Size = 0, taken: Size = 0
+  var stays = List<Stay>(), searched: Size = 0, taken: Size = 0
   while max(searched, taken) < samples.size {
     decreases samples.size - searched
 
-    // Within one hold time, the rest around the last stillness takes in any earlier one's hold.
+    // Within one hold time, the stay around the last stillness takes in any earlier one's hold.
     until = hold_end(samples, max(searched, taken), options)
     if stillness.last_still_count(samples[..until], searched, options) is some(count) {
-      rest = Rest.around(count - 1, samples, taken, options)
-      if rest.from < rest.to { rests.push(rest) }
-      taken = rest.to
+      stay = Stay.around(count - 1, samples, taken, options)
+      if stay.from < stay.to { stays.push(stay) }
+      taken = stay.to
     }
 
     searched = until
   }
 
   if taken < samples.size {
-    rests.push(Rest.around(samples.size - 1, samples, taken, options))
+    stays.push(Stay.around(samples.size - 1, samples, taken, options))
   }
 
-  rests
+  stays
 }
 
 // The index of the first later sample that's a whole hold time later, or else the size.
@@ -47,7 +47,7 @@ fn hold_end(samples: [Sample], start: Size, options: Options) -> Size {
 }
 
 // Leaves out the samples before `taken`, even if the spot's own is among them.
-fn Rest.around(at: Size, samples: [Sample], taken: Size, options: Options) -> Rest {
+fn Stay.around(at: Size, samples: [Sample], taken: Size, options: Options) -> Stay {
   require at < samples.size, taken < samples.size
   claim taken <= result.from <= result.to <= samples.size
   claim if taken <= at { result.from < result.to }
@@ -56,5 +56,5 @@ fn Rest.around(at: Size, samples: [Sample], taken: Size, options: Options) -> Re
   var from: Size = max(at, taken), to: Size = max(at + 1, taken)
   while from > taken and not has_left(samples[from - 1], spot, options) { from -= 1 }
   while to < samples.size and not has_left(samples[to], spot, options) { to += 1 }
-  Rest { spot, from, to }
+  Stay { spot, from, to }
 }
