@@ -164,8 +164,7 @@ pub fn Stroke.preview(self, now: Duration) -> Preview {
 
   drawn = @remainder()
   end = drawn.last() else return Preview { tail: [], predicted: 0, offer: none }
-  tip = prediction.tip(@samples, now, @options)
-    .map(ahead => Point { ..end, x: ahead.x, y: ahead.y })
+  tip = prediction.tip(@samples, now, @options).map(ahead => pen.point_at(ahead, end.width))
   Preview { tail: drawn + tip, predicted: tip.size, offer: @offer(now) }
 }
 

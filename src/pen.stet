@@ -33,6 +33,11 @@ pub fn Sample.position(self) -> Position { vec2(@x, @y) }
 
 pub fn Point.position(self) -> Position { vec2(@x, @y) }
 
+// This isn't a method, which the package's users could call.
+pub fn point_at(position: Position, width: F64) -> Point {
+  Point { x: position.x, y: position.y, width }
+}
+
 // Equal times are allowed, since many clocks are coarser than a pen's reports.
 pub fn Sample.flaw(self, previous: Sample?) -> Flaw? {
   if not (@x.abs() <= max_coordinate and @y.abs() <= max_coordinate) {
@@ -42,12 +47,6 @@ pub fn Sample.flaw(self, previous: Sample?) -> Flaw? {
   if not (0.0 <= @pressure <= 1.0) { return :pressure_out_of_range }
   if previous is some(before) and @time < before.time { return :time_went_backward }
   none
-}
-
-// Shortens an offset to the limit if it's longer, keeping its direction.
-pub fn no_longer_than(offset: Position, limit: F64) -> Position {
-  length = offset.length()
-  if length > limit { offset * (limit / length) } else { offset }
 }
 
 // Whether every sample is in range, and none is earlier than the one before it.

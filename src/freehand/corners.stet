@@ -1,5 +1,6 @@
 // Tells a corner that the hand meant from a wobble or a tight curve.
 
+import ../geometry { angle_between }
 import ../pen { Position }
 import ./arc
 import ./knots { Knot, arm_end }
@@ -90,10 +91,6 @@ fn Bend.of(knots: [Knot], at: Size, length: F64) -> Bend? {
 }
 
 fn Bend.turn(self) -> F64 { angle_between(@arriving, @leaving) }
-
-fn angle_between(one: Position, other: Position) -> F64 {
-  one.cross(other).abs().atan2(one.dot(other))
-}
 
 // Whether the knot is the one that sticks out furthest. Two neighbors can each find that the other
 // sticks out a little further, so the slack lets the later one win.

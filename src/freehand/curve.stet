@@ -2,7 +2,7 @@
 // a polygon.
 
 import ../options { Options }
-import ../pen { Point, Position }
+import ../pen { Position, point_at }
 import ./knots { Knot }
 import ./trace { Trace }
 
@@ -67,14 +67,10 @@ fn Curve.draw_to(edit self, to: Joint, options: Options, edit ink: Trace) {
       u = 1.0 - t
       offset = (from.handle * u + (chord - to.handle) * t) * (3.0 * u * t) + chord * (t * t * t)
       pressure = from.knot.pressure * u + to.knot.pressure * t
-      ink.push(point_at(from.knot.position + offset, pressure, options), to.knot.source)
+      ink.push(point_at(from.knot.position + offset, options.width_at(pressure)), to.knot.source)
     }
   }
 
-  ink.push(point_at(to.knot.position, to.knot.pressure, options), to.knot.source)
+  ink.push(point_at(to.knot.position, options.width_at(to.knot.pressure)), to.knot.source)
   @drawn = to
-}
-
-fn point_at(position: Position, pressure: F64, options: Options) -> Point {
-  Point { x: position.x, y: position.y, width: options.width_at(pressure) }
 }

@@ -1,4 +1,5 @@
-import ../pen { Position, no_longer_than }
+import ../geometry { no_longer_than }
+import ../pen { Position }
 
 pub data Disk { center: Position, radius: F64 }
 

@@ -1,6 +1,6 @@
 // Guesses where the pen is about to be, to hide the delay between the hand and the screen.
 
-import vectors { vec2 }
+import ../geometry { signed_angle }
 import ../options { Options }
 import ../pen { Position, Sample }
 
@@ -29,7 +29,7 @@ pub fn tip(samples: [Sample], now: Duration, options: Options) -> List<Position>
   latest = last.position() - position_at(samples, last.time - max(stride / 4, 1us))
   if latest.dot(heading) <= 0.0 { return [] }
 
-  turn = earlier.cross(recent).atan2(earlier.dot(recent))
+  turn = signed_angle(earlier, recent)
 
   // A young stroke's strides are short, and taking more of them would magnify its jitter.
   strides = options.prediction.float_seconds() / stride_time.float_seconds()
@@ -42,7 +42,7 @@ pub fn tip(samples: [Sample], now: Duration, options: Options) -> List<Position>
   for index in 0..tip_points {
     // The heading is the pen's direction half a stride ago, and it goes on turning at that rate.
     angle = turn * (0.5 + step * (F64(index) + 0.5) / recent.length())
-    position += heading.rotate(vec2(angle.cos(), angle.sin())) * step
+    position += heading.rotate(geometry.direction(angle)) * step
     positions.push(position)
   }
 

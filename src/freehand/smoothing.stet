@@ -1,7 +1,8 @@
 // Moves a knot to a weighted mean of the path around it. The mean looks as far ahead as it looks
 // back, so the ink doesn't lag, and it looks less far as the pen speeds up.
 
-import ../pen { Position, no_longer_than }
+import ../geometry { no_longer_than }
+import ../pen { Position }
 import ./knots { Knot, max_miss, walk_until }
 
 // Smoothing is halved when the pen covers one smoothing radius in this time.

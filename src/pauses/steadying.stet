@@ -1,7 +1,7 @@
 // Cuts the trembling of a paused pen out of the ink, so that waiting adds nothing to a shape.
 
 import ../options { Options }
-import ../pen { Point, Position, Sample, is_in_order }
+import ../pen { Point, Position, Sample, is_in_order, point_at }
 import ./stays
 
 // A trembling pen's path is over this many times the diagonal of the box around it. Going out to a
@@ -80,8 +80,6 @@ fn shortcut(ink: [Point], spot: Position, start: Position?, end: Position?) -> L
 
   points
 }
-
-fn point_at(place: Position, width: F64) -> Point { Point { x: place.x, y: place.y, width } }
 
 // The middle of the pen's swing, if the sample at this end of the stay is just a part of it.
 // Returns none if the pen wasn't trembling, or if it got somewhere new.

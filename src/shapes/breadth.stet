@@ -1,8 +1,8 @@
 // Tells a figure from a blot or a scratching out, whose nearest shape can be wider than it is.
 
 import math { pi }
+import ../geometry
 import ../pen { Position, Sample }
-import ./tilt
 
 // This finds the narrowest direction to within a few millionths of a radian.
 const bisections = 20
@@ -18,7 +18,7 @@ pub fn is_over(limit: F64, samples: [Sample], guess: Position) -> Bool {
     if span.dot(across) <= limit { return false }
 
     // Turning away from the span makes it count for less.
-    across = across.rotate(tilt.direction(turn.copysign(span.cross(across))))
+    across = across.rotate(geometry.direction(turn.copysign(span.cross(across))))
     turn /= 2.0
   }
 

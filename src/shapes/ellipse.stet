@@ -1,5 +1,6 @@
 import math { tau }
 import vectors { Vec2, vec2 }
+import ../geometry
 import ../pen { Point, Position }
 import ./ends
 import ./regression { Regression }
@@ -21,7 +22,7 @@ internal fn Ellipse.long_radius(self) -> F64 { max(@first_radius.abs(), @second_
 internal fn Ellipse.short_radius(self) -> F64 { min(@first_radius.abs(), @second_radius.abs()) }
 
 internal fn Ellipse.distance_to(self, position: Position) -> F64 {
-  var offset = (position - @center).rotate(tilt.direction(-@angle)).abs()
+  var offset = (position - @center).rotate(geometry.direction(-@angle)).abs()
   if @first_radius.abs() < @long_radius() { offset = vec2(offset.y, offset.x) }
   radii = vec2(@long_radius(), @short_radius())
   (nearest_direction(radii, offset).times(radii) - offset).length()
@@ -72,16 +73,17 @@ internal fn Ellipse.outline(self, min_pieces: Size, sag: F64) -> List<Position> 
   }
 
   starts.push(0.0)
-  axis = tilt.direction(@angle)
+  axis = geometry.direction(@angle)
   radii = vec2(@first_radius, @second_radius)
-  starts.map(start => @center + tilt.direction(start).times(radii).rotate(axis))
+  starts.map(start => @center + geometry.direction(start).times(radii).rotate(axis))
 }
 
 // The most that a piece cuts in. Its ends are given as angles on the unit circle that the radii
 // stretch into the ellipse.
 fn Ellipse.sag_between(self, start: F64, end: F64) -> F64 {
   unit_sag = (end - start) * (end - start) / 8.0
-  speed = tilt.direction((start + end) / 2.0).times(vec2(@second_radius, @first_radius)).length()
+  speed =
+    geometry.direction((start + end) / 2.0).times(vec2(@second_radius, @first_radius)).length()
   unit_sag * @long_radius() * @short_radius() / speed
 }
 
@@ -113,7 +115,7 @@ pub fn fit(readings: [Position], middle: Position, axis: Position) -> Ellipse? {
 
 internal fn Ellipse.with_ends_near(self, ink: [Point], tolerance: F64) -> Ellipse {
   long_axis = if @first_radius < @second_radius { vec2(0.0, 1.0) } else { vec2(1.0, 0.0) }
-  way = long_axis.rotate(tilt.direction(@angle))
+  way = long_axis.rotate(geometry.direction(@angle))
   ahead = ends.correction(@center + way * @long_radius(), way, ink, tolerance)
   behind = ends.correction(@center - way * @long_radius(), -way, ink, tolerance)
   center = @center + way * ((ahead - behind) / 2.0)

@@ -2,8 +2,9 @@
 // Which those are is for `Shape.fits_along` and `outline.fits` to say.
 
 import vectors { vec2 }
+import ../geometry
 import ../options { Options }
-import ../pen { Point, Position, Sample }
+import ../pen { Point, Position, Sample, point_at }
 import ./breadth
 import ./ellipse
 import ./outline
@@ -158,7 +159,7 @@ fn Drawing.offer_of(self, shape: Shape) -> Offer? {
   }
 
   if shape is not (:line(_) | :circle(_)) and not @is_broad() { return none }
-  points = shape.outline(@tolerance).map(at => Point { x: at.x, y: at.y, width: @width })
+  points = shape.outline(@tolerance).map(place => point_at(place, @width))
   if not outline.fits(points, @samples, @ink, @tolerance) { return none }
   Offer { shape, points }
 }
@@ -223,7 +224,9 @@ fn lengths_around(steps: [F64]) -> List<F64> {
 }
 
 // The direction in which the ink spreads most.
-fn Spread.axis(self) -> Position { tilt.direction(tilt.half_angle(vec2(@xx - @yy, 2.0 * @xy))) }
+fn Spread.axis(self) -> Position {
+  geometry.direction(tilt.half_angle(vec2(@xx - @yy, 2.0 * @xy)))
+}
 
 // For a thin figure, this is about its width over its length.
 fn Spread.stoutness(self) -> F64 { (@xx * @yy - @xy * @xy).abs().sqrt() / (@xx + @yy) }

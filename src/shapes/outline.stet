@@ -1,8 +1,8 @@
 // Checks a stroke against the very points that a caller would keep in its place. They can be a
 // little off their shape, since they're rounded, and joined by straight pieces.
 
+import ../geometry { Segment }
 import ../pen { Point, Position, Sample }
-import ./shape { Line }
 
 // Whether every sample, and every point of the ink, is within the tolerance of the outline.
 pub fn fits(outline: [Point], samples: [Sample], ink: [Point], tolerance: F64) -> Bool {
@@ -44,9 +44,8 @@ fn piece_near(outline: [Point], position: Position, tolerance: F64, guess: Size)
 fn distance_to_piece(outline: [Point], piece: Size, position: Position) -> F64 {
   require piece < outline.size - 1
 
-  Line { start: outline[piece].position(), end: outline[piece + 1].position() }.distance_to(
-    position
-  )
+  segment = Segment { start: outline[piece].position(), end: outline[piece + 1].position() }
+  segment.distance_to(position)
 }
 
 pub spec fn is_near_all(outline: [Point], samples: [Sample], ink: [Point], tolerance: F64) -> Bool {
@@ -56,7 +55,7 @@ pub spec fn is_near_all(outline: [Point], samples: [Sample], ink: [Point], toler
 
 spec fn is_near(outline: [Point], position: Position, tolerance: F64) -> Bool {
   any at in 0..outline.size - 1 {
-    Line { start: outline[at].position(), end: outline[at + 1].position() }.distance_to(position)
+    Segment { start: outline[at].position(), end: outline[at + 1].position() }.distance_to(position)
       <= tolerance
   }
 }

@@ -1,4 +1,4 @@
-import ./shape { Line }
+import ../geometry { Segment }
 
 fn path_of(places: [(F64, F64)]) -> List<Position> { places.map(((x, y)) => vec2(x, y)) }
 
@@ -27,7 +27,8 @@ fn furthest(path: [Position], guide: [Position]) -> F64 {
       place = path[at - 1].mix(path[at], F64(step) / 400.0)
       var least = F64.infinity()
       for piece in 1..guide.size {
-        least = min(least, Line { start: guide[piece - 1], end: guide[piece] }.distance_to(place))
+        least =
+          min(least, Segment { start: guide[piece - 1], end: guide[piece] }.distance_to(place))
       }
 
       most = max(most, least)

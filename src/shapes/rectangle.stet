@@ -1,4 +1,5 @@
 import vectors { vec2 }
+import ../geometry
 import ../pen { Position }
 import ./readings { Piece }
 import ./sides
@@ -9,12 +10,13 @@ import ./tilt
 pub data Rectangle { center: Position, width: F64, height: F64, angle: F64 }
 
 internal fn Rectangle.distance_to(self, position: Position) -> F64 {
-  beyond = (position - @center).rotate(tilt.direction(-@angle)).abs() - vec2(@width, @height) / 2.0
+  beyond =
+    (position - @center).rotate(geometry.direction(-@angle)).abs() - vec2(@width, @height) / 2.0
   if beyond.x > 0.0 and beyond.y > 0.0 { beyond.length() } else { max(beyond.x, beyond.y).abs() }
 }
 
 internal fn Rectangle.outline(self) -> List<Position> {
-  axis = tilt.direction(@angle)
+  axis = geometry.direction(@angle)
   [(-0.5, -0.5), (0.5, -0.5), (0.5, 0.5), (-0.5, 0.5), (-0.5, -0.5)].map(
     ((x, y)) => @center + vec2(x * @width, y * @height).rotate(axis)
   )
@@ -31,14 +33,14 @@ pub fn fit(pieces: [Piece]) -> Rectangle? {
 }
 
 fn box_around(pieces: [Piece], angle: F64) -> Rectangle {
-  back = tilt.direction(-angle)
+  back = geometry.direction(-angle)
   var low = vec2(F64.infinity(), F64.infinity()), high = -low
   for piece in pieces {
     low = low.min(piece.end.rotate(back))
     high = high.max(piece.end.rotate(back))
   }
 
-  center = low.mix(high, 0.5).rotate(tilt.direction(angle))
+  center = low.mix(high, 0.5).rotate(geometry.direction(angle))
   Rectangle { center, width: high.x - low.x, height: high.y - low.y, angle }
 }
 
@@ -46,7 +48,7 @@ fn Rectangle.refined(self, pieces: [Piece]) -> Rectangle? {
   found = try sides.along(@outline(), pieces)
   [top, right, bottom, left] = found else return none
   top_angle = tilt.half_angle(top.stretch + bottom.stretch - left.stretch - right.stretch)
-  along = tilt.direction(top_angle)
+  along = geometry.direction(top_angle)
   across = along.perpendicular()
   center = @center
     + along * (left.middle.mix(right.middle, 0.5) - @center).dot(along)

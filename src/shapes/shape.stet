@@ -2,6 +2,7 @@
 
 import math { pi, tau }
 import vectors { vec2 }
+import ../geometry { Segment, signed_angle }
 import ../pen { Point, Position, Sample }
 import ./ellipse { Ellipse }
 import ./ends
@@ -165,11 +166,7 @@ internal fn Shape.outline(self, tolerance: F64) -> List<Position> {
 }
 
 internal fn Line.distance_to(self, position: Position) -> F64 {
-  span = @end - @start
-  offset = position - @start
-  if offset.dot(span) <= 0.0 { return offset.length() }
-  if offset.dot(span) >= span.length_squared() { return (position - @end).length() }
-  offset.cross(span).abs() / span.length()
+  Segment { start: @start, end: @end }.distance_to(position)
 }
 
 internal fn Line.with_ends_near(self, ink: [Point], tolerance: F64) -> Line {
@@ -195,9 +192,7 @@ fn Line.is_traced_by(self, ink: [Point], tolerance: F64) -> Bool {
     and (last.position() - @end).length() <= tolerance
 }
 
-fn Circle.at_angle(self, angle: F64) -> Position {
-  @center + vec2(angle.cos(), angle.sin()) * @radius
-}
+fn Circle.at_angle(self, angle: F64) -> Position { @center + geometry.direction(angle) * @radius }
 
 // Each of n pieces cuts in by radius * (1 - cos(pi / n)), which is under radius * (pi / n)² / 2.
 fn Circle.outline(self, sag: F64) -> List<Position> {
@@ -216,12 +211,11 @@ fn Circle.is_traced_by(self, ink: [Point], tolerance: F64) -> Bool {
   var lowest = here, highest = here
   for point in ink[1..] {
     // Two points can both be near the circle while the ink between them cuts across it.
-    step = Line { start: here.position, end: point.position() }
+    step = Segment { start: here.position, end: point.position() }
     if not (step.distance_to(@center) >= @radius - tolerance) { return false }
 
-    from = step.start - @center
-    to = step.end - @center
-    here = Bearing { position: step.end, angle: here.angle + from.cross(to).atan2(from.dot(to)) }
+    turn = signed_angle(step.start - @center, step.end - @center)
+    here = Bearing { position: step.end, angle: here.angle + turn }
     if here.angle < lowest.angle { lowest = here }
     if here.angle > highest.angle { highest = here }
   }

@@ -1,9 +1,9 @@
 // Finds the straight sides of a figure, from pieces of its ink.
 
 import vectors { vec2 }
+import ../geometry { Segment }
 import ../pen { Position }
 import ./readings { Piece }
-import ./shape { Line }
 
 // How many times a polygon's sides are moved to the pieces that are nearest to them.
 pub const refinements = 4
@@ -14,7 +14,7 @@ pub fn far_corners(pieces: [Piece]) -> [Position; 3]? {
   start = try places.first()
   first = try places.max_by(place => (place - start).length_squared())
   second = try places.max_by(place => (place - first).length_squared())
-  base = Line { start: first, end: second }
+  base = Segment { start: first, end: second }
   height = base.distance_to(try places.max_by(place => base.distance_to(place)))
 
   // A thin figure's side is nearly parallel to the base, so a wobble far from its corner can be the
@@ -51,9 +51,9 @@ fn squared(offset: Position) -> Position {
 
 // Gives each piece to the nearest side of the outline. Returns none if a side gets no piece.
 pub fn along(outline: [Position], pieces: [Piece]) -> List<Side>? {
-  var edges = List<Line>()
+  var edges = List<Segment>()
   for at in 1..outline.size {
-    edges.push(Line { start: outline[at - 1], end: outline[at] })
+    edges.push(Segment { start: outline[at - 1], end: outline[at] })
   }
 
   var sides = List.filled(edges.size, Side {})

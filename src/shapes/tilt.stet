@@ -9,8 +9,6 @@ const max_leveled = 5.0.to_radians()
 // A figure that's drawn exactly at a limit can be measured this far past it.
 const rounding = 1e-12
 
-pub fn direction(angle: F64) -> Position { vec2(angle.cos(), angle.sin()) }
-
 pub fn half_angle(offset: Position) -> F64 { offset.y.atan2(offset.x) / 2.0 }
 
 // Takes a size along and across an angle of -90° to 90°. Returns the size and angle that say the

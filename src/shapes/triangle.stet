@@ -1,7 +1,7 @@
-import ../pen { Point, Position, no_longer_than }
+import ../geometry { Segment, no_longer_than }
+import ../pen { Point, Position }
 import ./ends
 import ./readings { Piece }
-import ./shape { Line }
 import ./sides { Side }
 import ./tilt
 
@@ -14,7 +14,7 @@ pub data Triangle { corners: [Position; 3] }
 internal fn Triangle.distance_to(self, position: Position) -> F64 {
   var nearest = F64.infinity()
   for at, start in @corners {
-    nearest = min(nearest, Line { start, end: @corners[(at + 1) % 3] }.distance_to(position))
+    nearest = min(nearest, Segment { start, end: @corners[(at + 1) % 3] }.distance_to(position))
   }
 
   nearest
@@ -49,8 +49,8 @@ pub fn fit(pieces: [Piece]) -> Triangle? {
 
 // Returns none if the sides are parallel.
 fn crossing(one: Side, other: Side) -> Position? {
-  way = tilt.direction(tilt.half_angle(one.stretch))
-  other_way = tilt.direction(tilt.half_angle(other.stretch))
+  way = geometry.direction(tilt.half_angle(one.stretch))
+  other_way = geometry.direction(tilt.half_angle(other.stretch))
   distance = (other.middle - one.middle).cross(other_way) / way.cross(other_way)
   if distance.is_finite() { one.middle + way * distance } else { none }
 }

@@ -1,6 +1,6 @@
 // The shape of a taper: how ink of a known length thins toward its ends.
 
-import ../pen { Point }
+import ../pen { Point, point_at }
 import ./station { Station }
 import ./taper_proofs { is_thinned }
 
@@ -66,7 +66,7 @@ fn Profile.point_between(self, near: Measured, far: Measured) -> Point? {
   fraction = (@reach - near.distance) / (far.distance - near.distance)
   place = near.point.position().mix(far.point.position(), fraction)
   width = near.point.width + (far.point.width - near.point.width) * fraction
-  Point { x: place.x, y: place.y, width }
+  point_at(place, width)
 }
 
 fn Profile.is_at_reach(self, measured: Measured) -> Bool {
