@@ -3,7 +3,7 @@
 import ../geometry { angle_between }
 import ../pen { Position }
 import ./arc
-import ./knots { Knot, arm_end }
+import ./knots { Knot, arm_end, knots_per_radius }
 
 // A wobble on a curve often looks like a gentler corner than this.
 const min_degrees = 65.0
@@ -15,6 +15,10 @@ const min_degrees_when_small = 90.0
 // Curved sides may bend back until whole arms show only this much of the turn. With less, the
 // arches that a tremor makes along a curve would have corners between them.
 const min_degrees_when_curved = 45.0
+
+// The pen has to turn this far at once, which is most of the gentlest corner's turn. With less, a
+// small loop with few samples would get corners.
+const min_abrupt_degrees = 52.0
 
 // A corner turns about as far between half-length arms as between whole ones, while a curve turns
 // half as far.
@@ -30,7 +34,9 @@ pub fn is_corner(knots: [Knot], at: Size, radius: F64) -> Bool {
   require at < knots.size
 
   if not is_abrupt(knots, at) { return false }
-  slack = radius / 12.0
+
+  // This is the knots' spacing. They can't place a corner's point any more finely than that.
+  slack = radius / knots_per_radius
   turns_sharply(knots, at, radius, min_degrees, slack)
     or turns_sharply(knots, at, radius / 2.0, min_degrees_when_small, slack)
     or joins_arcs(knots, at, radius, slack)
@@ -43,7 +49,7 @@ fn is_abrupt(knots: [Knot], at: Size) -> Bool {
     if not (0 < first <= last < knots.size - 1) { continue }
     arriving = knots[first].position - knots[first - 1].position
     leaving = knots[last + 1].position - knots[last].position
-    if angle_between(arriving, leaving) >= min_sharpness * min_degrees.to_radians() { return true }
+    if angle_between(arriving, leaving) >= min_abrupt_degrees.to_radians() { return true }
   }
 
   false

@@ -5,9 +5,12 @@ import ../pen { Position }
 import ./disk { Disk }
 import ./trailer { Trailer }
 
+// A straight path has at most this many knots to a smoothing radius.
+pub const knots_per_radius = 12.0
+
 // These two are parts of the smoothing radius. A sample says nothing new if it's within the first
 // of a knot, and every sample stays within the second of the knot that stands for it.
-const knot_spacing = 1.0 / 12.0
+const knot_spacing = 1.0 / knots_per_radius
 pub const max_miss = 1.0 / 3.0
 
 // An arm gives up after this many knots, so that a pen that trembles on one spot costs a bounded

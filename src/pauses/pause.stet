@@ -57,8 +57,11 @@ fn Checkpoint.latest_spot(self, samples: [Sample], options: Options) -> Position
   if samples[count..].any(sample => has_left(sample, place, options)) { none } else { place }
 }
 
+// How far the pen may go from a pause's spot without ending the pause.
+pub fn radius(options: Options) -> F64 { 2.0 * options.still_radius }
+
 pub fn has_left(sample: Sample, spot: Position, options: Options) -> Bool {
-  not ((sample.position() - spot).length() <= 2.0 * options.still_radius)
+  not ((sample.position() - spot).length() <= radius(options))
 }
 
 // A pause begins when the pen is still, and lasts for as long as it has a spot.

@@ -2,6 +2,7 @@
 
 import ../options { Options }
 import ../pen { Point, Position, Sample, is_in_order, point_at }
+import ./pause
 import ./stays
 
 // A trembling pen's path is over this many times the diagonal of the box around it. Going out to a
@@ -25,22 +26,12 @@ pub fn path(samples: [Sample], ink: [Point], sources: [Size], options: Options) 
   var points = List<Point>(), done: Size = 0
   for stay in stays.find(samples, options) {
     staying = samples[stay.from..stay.to]
-    if not is_trembling(staying, options.still_radius) { continue }
+    if not is_trembling(staying, options) { continue }
 
     from = done + sources[done..].partition_point(source => source < stay.from)
     to = from + sources[from..].partition_point(source => source < stay.to)
-    start = if stay.from == 0 {
-      hovering_place(staying, staying[0], options.still_radius)
-    } else {
-      none
-    }
-
-    end = if stay.to == samples.size {
-      hovering_place(staying, staying[staying.size - 1], options.still_radius)
-    } else {
-      none
-    }
-
+    start = if stay.from == 0 { hovering_place(staying, :first, options) } else { none }
+    end = if stay.to == samples.size { hovering_place(staying, :last, options) } else { none }
     points.extend(ink[done..from])
     points.append(shortcut(ink[from..to], stay.spot, start, end))
     done = to
@@ -81,21 +72,27 @@ fn shortcut(ink: [Point], spot: Position, start: Position?, end: Position?) -> L
   points
 }
 
+type StayEnd = first | last
+
 // The middle of the pen's swing, if the sample at this end of the stay is just a part of it.
 // Returns none if the pen wasn't trembling, or if it got somewhere new.
-fn hovering_place(staying: [Sample], end: Sample, still_radius: F64) -> Position? {
+fn hovering_place(staying: [Sample], which: StayEnd, options: Options) -> Position? {
+  end = match which {
+    :first => try staying.first()
+    :last => try staying.last()
+  }
+
   (from, to) = span_around(end.time, swinging_time, staying)
   swinging = staying[from..to]
-  if not is_trembling(swinging, still_radius) { return none }
+  if not is_trembling(swinging, options) { return none }
 
   // The nearer half gives the swing's size, since the further half may have the way in or out.
   (earlier, later) = span_around(end.time, swinging_time / 2, staying)
   swing = try Bounds.of(staying[earlier..later])
   margin = max_overshoot * swing.diagonal()
-  others = if earlier > 0 {
-    staying[..earlier].last_items(max_compared)
-  } else {
-    staying[later..].first_items(max_compared)
+  others = match which {
+    :first => staying[later..].first_items(max_compared)
+    :last => staying[..earlier].last_items(max_compared)
   }
 
   if (try Bounds.of(others)).distance_to(end.position()) > margin { return none }
@@ -112,9 +109,11 @@ fn span_around(time: Duration, limit: Duration, samples: [Sample]) -> (Size, Siz
   (from, from + samples[from..].partition_point(sample => sample.time - time <= limit))
 }
 
-fn is_trembling(samples: [Sample], still_radius: F64) -> Bool {
-  // No stay's box is larger than this, so most of a long one needn't be measured.
-  max_diagonal = 4.0 * still_radius * 2.0.sqrt()
+// The samples all have to be from one stay.
+fn is_trembling(samples: [Sample], options: Options) -> Bool {
+  // A stay keeps within the pause's radius of its spot, so its box is no larger than the square
+  // around that circle. That saves measuring most of a long one.
+  max_diagonal = 2.0 * pause.radius(options) * 2.0.sqrt()
   var length = 0.0
   for at in 1..samples.size {
     length += (samples[at].position() - samples[at - 1].position()).length()
