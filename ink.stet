@@ -14,8 +14,10 @@ import ./src/options
 import ./src/pauses/pause
 import ./src/pauses/steadying
 import ./src/pen
+import ./src/shapes/circle
 import ./src/shapes/ellipse
 import ./src/shapes/fitting
+import ./src/shapes/line
 import ./src/shapes/outline
 import ./src/shapes/rectangle
 import ./src/shapes/shape
@@ -34,8 +36,8 @@ pub type Flaw = pen.Flaw
 pub type Offer = fitting.Offer
 pub type Shape = shape.Shape
 pub type Kind = shape.Kind
-pub type Line = shape.Line
-pub type Circle = shape.Circle
+pub type Line = line.Line
+pub type Circle = circle.Circle
 pub type Ellipse = ellipse.Ellipse
 pub type Rectangle = rectangle.Rectangle
 pub type Triangle = triangle.Triangle

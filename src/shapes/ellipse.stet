@@ -3,7 +3,9 @@ import vectors { Vec2, vec2 }
 import ../geometry
 import ../pen { Point, Position }
 import ./ends
+import ./paths { is_inked }
 import ./regression { Regression }
+import ./sag { max_sag, min_pieces }
 import ./tilt
 
 // The search for the nearest place usually takes three or four steps.
@@ -58,7 +60,7 @@ fn nearest_direction(radii: Vec2<F64>, offset: Position) -> Position {
 
 // Starts with the least number of pieces, and halves those that cut in by more than the sag. So a
 // long, thin ellipse only gets more where it bends.
-internal fn Ellipse.outline(self, min_pieces: Size, sag: F64) -> List<Position> {
+internal fn Ellipse.outline(self, sag: F64) -> List<Position> {
   var starts = List.filled_by(min_pieces, piece => tau * F64(piece) / F64(min_pieces))
   for _ in 0..max_halvings {
     var finer = List<F64>()
@@ -85,6 +87,21 @@ fn Ellipse.sag_between(self, start: F64, end: F64) -> F64 {
   speed =
     geometry.direction((start + end) / 2.0).times(vec2(@second_radius, @first_radius)).length()
   unit_sag * @long_radius() * @short_radius() / speed
+}
+
+// The ink is compared with the outline, leaving room for its sag so that the ellipse is near too.
+internal fn Ellipse.is_drawn_by(self, ink: [Point], tolerance: F64) -> Bool {
+  // A huge ellipse's outline could fill the memory, so rougher ones are tried first. Ink that
+  // follows one has enough points of its own to be worth the next.
+  for part in [1e-4, 1e-6, 1e-8, 1e-10, 1e-12, 1e-14] {
+    sag = part * @long_radius()
+    if sag <= tolerance { break }
+    rough = @outline(sag)
+    if not is_inked(rough, ink, tolerance + sag) { return false }
+  }
+
+  fine = @outline(tolerance * max_sag)
+  is_inked(fine, ink, tolerance * (1.0 - max_sag))
 }
 
 // Fits a x² + b x y + c y² + d x + e y + f = 0, with a + c = 1, by least squares. Returns none if

@@ -1,17 +1,17 @@
 // Proposes shapes for a stroke by least squares, and chooses among those that are close enough.
 // Which those are is for `Shape.fits_along` and `outline.fits` to say.
 
-import vectors { vec2 }
-import ../geometry
 import ../options { Options }
 import ../pen { Point, Position, Sample, point_at }
 import ./breadth
+import ./circle
 import ./ellipse
+import ./line
 import ./outline
 import ./readings { Piece }
 import ./rectangle
-import ./shape { Circle, Kind, Line, Shape }
-import ./tilt
+import ./shape { Kind, Shape }
+import ./spread { Spread }
 import ./triangle
 
 // An ellipse is nearly always nearer than a circle. So if both fit, its long radius has to be this
@@ -130,8 +130,8 @@ fn Drawing.proposal(self, kind: Kind) -> Shape? {
   claim if result is some(shape) { shape.kind() == kind }
 
   match kind {
-    :line => :line((try @spread.line(@path)).with_ends_near(@ink, @tolerance))
-    :circle => :circle(try @spread.circle())
+    :line => :line((try line.fit(@path, @spread)).with_ends_near(@ink, @tolerance))
+    :circle => :circle(try circle.fit(@spread))
     :ellipse => {
       fitted = try ellipse.fit(@readings, @spread.middle, @spread.axis())
       :ellipse(fitted.with_ends_near(@ink, @tolerance))
@@ -172,80 +172,4 @@ spec fn Drawing.is_close_to(self, offered: Offer) -> Bool {
 
 fn Drawing.is_broad(self) -> Bool {
   breadth.is_over(@min_extent, @samples, @spread.axis().perpendicular())
-}
-
-// The ink's means: of its position, its width, and products of the offsets from that position.
-// Each point counts for the length of ink around it, so a slow part counts no more than a fast one.
-data Spread {
-  middle: Position,
-  width: F64,
-  xx: F64 = 0.0,
-  xy: F64 = 0.0,
-  yy: F64 = 0.0,
-  // The mean of each offset times its squared length.
-  skew: Position = Position.zero(),
-}
-
-// Returns none if the ink has no length.
-fn Spread.of(ink: [Point], steps: [F64]) -> Spread? {
-  require steps.size == ink.size
-
-  origin = (try ink.first()).position()
-  lengths = lengths_around(steps)
-  var total = 0.0, offsets = Position.zero(), widths = 0.0
-  for at, point in ink {
-    length = lengths[at]
-    total += length
-    offsets += (point.position() - origin) * length
-    widths += point.width * length
-  }
-
-  if total == 0.0 { return none }
-  var spread = Spread { middle: origin + offsets / total, width: widths / total }
-  for at, point in ink {
-    share = lengths[at] / total
-    offset = point.position() - spread.middle
-    spread.xx += share * offset.x * offset.x
-    spread.xy += share * offset.x * offset.y
-    spread.yy += share * offset.y * offset.y
-    spread.skew += offset * (share * offset.length_squared())
-  }
-
-  spread
-}
-
-// Half of the step to each point, and half of the step from it.
-fn lengths_around(steps: [F64]) -> List<F64> {
-  claim result.size == steps.size
-
-  var lengths = steps.map(step => step / 2.0)
-  for at in 1..steps.size { lengths[at - 1] += steps[at] / 2.0 }
-  lengths
-}
-
-// The direction in which the ink spreads most.
-fn Spread.axis(self) -> Position {
-  geometry.direction(tilt.half_angle(vec2(@xx - @yy, 2.0 * @xy)))
-}
-
-// For a thin figure, this is about its width over its length.
-fn Spread.stoutness(self) -> F64 { (@xx * @yy - @xy * @xy).abs().sqrt() / (@xx + @yy) }
-
-// The line along the axis, cut off level with the ink's two ends.
-fn Spread.line(self, ink: [Point]) -> Line? {
-  [first, .., last] = ink else return none
-  axis = @axis()
-  Line {
-    start: @middle + axis * (first.position() - @middle).dot(axis),
-    end: @middle + axis * (last.position() - @middle).dot(axis),
-  }
-}
-
-// Kåsa's fit, which has a closed form and is accurate when the ink goes most of the way around.
-// Returns none if the ink is straight.
-fn Spread.circle(self) -> Circle? {
-  determinant = @xx * @yy - @xy * @xy
-  if not (determinant > 0.0) { return none }
-  offset = vec2(@yy * @skew.x - @xy * @skew.y, @xx * @skew.y - @xy * @skew.x) / (2.0 * determinant)
-  Circle { center: @middle + offset, radius: (offset.length_squared() + @xx + @yy).sqrt() }
 }

@@ -2,10 +2,15 @@
 // places that are joined by straight pieces.
 
 import vectors { vec2 }
-import ../pen { Position }
+import ../pen { Point, Position }
+
+// Whether an outline and the ink are near each other, all along both.
+pub fn is_inked(outline: [Position], ink: [Point], tolerance: F64) -> Bool {
+  are_near(outline, ink.map(point => point.position()), tolerance)
+}
 
 // Whether every part of each path is within the tolerance of the other.
-pub fn are_near(one: [Position], other: [Position], tolerance: F64) -> Bool {
+fn are_near(one: [Position], other: [Position], tolerance: F64) -> Bool {
   keeps_near(one, other, tolerance) and keeps_near(other, one, tolerance)
 }
 
