@@ -9,6 +9,7 @@ pub module
 must not panic
 
 import ./src/freehand/prediction
+import ./src/freehand/trace { Trace }
 import ./src/freehand/tracer { Tracer }
 import ./src/options
 import ./src/pauses/pause
@@ -59,9 +60,9 @@ pub type Stroke {
   // Every sample that `add` has accepted, in order.
   pub readonly samples: List<Sample>,
   tracer: Tracer,
+  // The ink that the tracer has drawn for good. The taper makes the settled points from it.
+  traced: Trace,
   taper: Taper,
-  // For each point of the taper's ink, the index of the sample that it was drawn toward.
-  sources: List<Size>,
   checkpoint: pause.Checkpoint,
   // Every point that `add` has returned so far, in order.
   pub readonly settled: List<Point>,
@@ -69,12 +70,11 @@ pub type Stroke {
   // The ink depends only on the options and the samples, and not on how those were batched.
   claim identical(
     tracer.replay(for_tracing(@options), @samples),
-    some(tracer.Replay { tracer: @tracer, settled: @taper.ink, sources: @sources }),
+    some(tracer.Replay { tracer: @tracer, traced: @traced }),
   )
 
-  claim @sources.size == @taper.ink.size
-  claim @taper.is_replayable(@settled, @options)
-  claim @taper.agrees_with(@settled, @options)
+  claim @taper.is_replayable(@traced.points, @settled, @options)
+  claim @taper.agrees_with(@traced.points, @settled, @options)
 
   // The same goes for the pause, whose search relies on the samples being in order.
   claim pen.is_in_order(@samples)
@@ -82,7 +82,7 @@ pub type Stroke {
 
   // The tracer keeps track of both ends of the pen's path.
   claim if @samples.first() is some(first) and @samples.last() is some(last) {
-    @tracer.begins_at(first.position(), @taper.ink)
+    @tracer.begins_at(first.position(), @traced.points)
       and @tracer.is_holding_back()
       and identical(@tracer.pen(), some(last.position()))
   }
@@ -94,8 +94,8 @@ pub fn Stroke.new(options: Options = Options {}) -> Stroke {
     options,
     samples: [],
     tracer: Tracer.new(for_tracing(options)),
+    traced: Trace.new(),
     taper: Taper.new(),
-    sources: [],
     checkpoint: pause.Checkpoint.new(),
     settled: [],
   }
@@ -131,9 +131,8 @@ pub fn Stroke.add(edit self, batch: [Sample]) -> List<Point> fails BadSample {
   for sample in batch {
     @samples.push(sample)
     @checkpoint.keep_up(@samples, @options)
-    ink = @tracer.follow(sample, @samples.size - 1)
-    @sources.extend(ink.sources)
-    @taper.follow(ink.points, @options, edit @settled)
+    @traced.extend(@tracer.follow(sample, @samples.size - 1))
+    @taper.keep_up(@traced.points, @options, edit @settled)
   }
 
   copy @settled[already_settled..]
@@ -154,14 +153,17 @@ pub fn Stroke.preview(self, now: Duration) -> Preview {
     pause.has_paused(@samples, now, @options)
       and @options.shape_kinds.has(offer.shape.kind())
       and @options.shape_tolerance is some(tolerance)
-      and offer.shape.has_every_side_in(@untapered(), tolerance)
-      and offer.shape.is_near_all(@samples, @untapered(), tolerance)
-      and outline.is_near_all(offer.points, @samples, @untapered(), tolerance)
+      and offer.shape.has_every_side_in(@untapered().points, tolerance)
+      and offer.shape.is_near_all(@samples, @untapered().points, tolerance)
+      and outline.is_near_all(offer.points, @samples, @untapered().points, tolerance)
   }
 
   // Whatever fits is offered for as long as the pause lasts.
   claim if pause.has_paused(@samples, now, @options) {
-    identical(result.offer, fitting.offer(@samples, @untapered(), @steadied(), @options))
+    identical(
+      result.offer,
+      fitting.offer(@samples, @untapered().points, @steadied(@untapered()), @options),
+    )
   }
 
   drawn = @remainder()
@@ -175,7 +177,8 @@ fn Stroke.offer(self, now: Duration) -> Offer? {
     return none
   }
 
-  fitting.offer(@samples, @untapered(), @steadied(), @options)
+  ink = @untapered()
+  fitting.offer(@samples, ink.points, @steadied(ink), @options)
 }
 
 // Returns the whole stroke as it was drawn: the settled points, and then the rest of the way to the
@@ -184,25 +187,33 @@ pub fn Stroke.finish(self) -> List<Point> {
   claim result.size >= @settled.size and identical(result[..@settled.size], @settled)
   claim if @samples.first() is some(first) { pen.starts_at(result, first.position()) }
   claim if @samples.last() is some(last) { pen.ends_at(result, last.position()) }
-  claim taper_proofs.keeps_all(result, @untapered(), @options.min_width)
-  claim if @options.taper is none { identical(result, @untapered()) }
+  claim taper_proofs.keeps_all(result, @untapered().points, @options.min_width)
+  claim if @options.taper is none { identical(result, @untapered().points) }
   claim prediction.tip never called
   claim never panics
   claim terminates
 
   tail = @remainder()
-  proof taper.completes(@taper, @settled, @tracer.remainder().points, tail, @options)
+  proof taper.completes(
+    @taper,
+    @traced.points,
+    @settled,
+    @tracer.remainder().points,
+    tail,
+    @options,
+  )
   @settled + tail
 }
 
 // The ink after the settled points, as it would be if the pen lifted now.
-fn Stroke.remainder(self) -> List<Point> { @taper.remainder(@tracer.remainder().points, @options) }
+fn Stroke.remainder(self) -> List<Point> {
+  @taper.remainder(@traced.points, @tracer.remainder().points, @options)
+}
 
-// What `finish` would return with no taper. Shapes are checked against this.
-internal fn Stroke.untapered(self) -> List<Point> { @taper.ink + @tracer.remainder().points }
+// Its points are what `finish` would return with no taper. Shapes are checked against them.
+internal fn Stroke.untapered(self) -> Trace { @traced.followed_by(@tracer.remainder()) }
 
 // That ink without the trembling of its pauses. Shapes are fitted to this.
-internal fn Stroke.steadied(self) -> List<Point> {
-  tail = @tracer.remainder()
-  steadying.path(@samples, @taper.ink + tail.points, @sources + tail.sources, for_tracing(@options))
+internal fn Stroke.steadied(self, ink: Trace) -> List<Point> {
+  steadying.path(@samples, ink, for_tracing(@options))
 }

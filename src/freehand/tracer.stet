@@ -26,7 +26,7 @@ pub type Tracer {
 
 pub fn Tracer.new(options: Options) -> Tracer { Tracer { options } }
 
-// Follows the pen to the stroke's next sample, and returns the ink that this settles.
+// Follows the pen to the stroke's next sample, and returns the ink that's now traced for good.
 pub fn Tracer.follow(edit self, sample: Sample, index: Size) -> Trace {
   claim if (old @knots).is_empty() or (old self).is_holding_back() { @is_holding_back() }
   claim if (old self).is_blank() {
@@ -49,7 +49,7 @@ pub fn Tracer.follow(edit self, sample: Sample, index: Size) -> Trace {
   ink
 }
 
-// The points that are still held back, as they would be if the pen lifted now.
+// The provisional ink: what's still held back, as it would be if the pen lifted now.
 pub fn Tracer.remainder(self) -> Trace {
   claim if @is_holding_back() { @pen() is some(pen) and ends_at(result.points, pen) }
   claim if @is_blank() and @knots.first() is some(first) {
@@ -154,22 +154,22 @@ pub spec fn Tracer.is_blank(self) -> Bool {
 }
 
 // Whether the ink so far starts at the position, or will once there is some.
-pub spec fn Tracer.begins_at(self, position: Position, settled: [Point]) -> Bool {
-  if settled.is_empty() {
+pub spec fn Tracer.begins_at(self, position: Position, traced: [Point]) -> Bool {
+  if traced.is_empty() {
     @is_blank() and identical(@knots.first()?.position, some(position))
   } else {
-    starts_at(settled, position)
+    starts_at(traced, position)
   }
 }
 
-pub spec data Replay { tracer: Tracer, settled: List<Point>, sources: List<Size> }
+pub spec data Replay { tracer: Tracer, traced: Trace }
 
 // What comes of giving a new tracer these samples one by one. It's none if that wouldn't return.
 pub spec fn replay(options: Options, samples: [Sample]) -> Replay? {
-  last = samples.last() else return Replay { tracer: Tracer.new(options), settled: [], sources: [] }
+  last = samples.last() else return Replay { tracer: Tracer.new(options), traced: Trace.new() }
   before = try replay(options, samples[..samples.size - 1])
   (tracer, ink) = try before.tracer.followed(last, samples.size - 1)
-  Replay { tracer, settled: before.settled + ink.points, sources: before.sources + ink.sources }
+  Replay { tracer, traced: before.traced.followed_by(ink) }
 }
 
 // `follow` in a form that a claim can call.

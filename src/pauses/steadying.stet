@@ -1,5 +1,6 @@
 // Cuts the trembling of a paused pen out of the ink, so that waiting adds nothing to a shape.
 
+import ../freehand/trace { Trace }
 import ../options { Options }
 import ../pen { Point, Position, Sample, is_in_order, point_at }
 import ./pause
@@ -18,9 +19,7 @@ const swinging_time = 500ms
 // This many samples show how far the pen otherwise goes, and keep a long hold's frames cheap.
 const max_compared = 4096
 
-// `sources` has the index of each point's sample.
-pub fn path(samples: [Sample], ink: [Point], sources: [Size], options: Options) -> List<Point> {
-  require sources.size == ink.size
+pub fn path(samples: [Sample], ink: Trace, options: Options) -> List<Point> {
   proved require is_in_order(samples)
 
   var points = List<Point>(), done: Size = 0
@@ -28,16 +27,16 @@ pub fn path(samples: [Sample], ink: [Point], sources: [Size], options: Options) 
     staying = samples[stay.from..stay.to]
     if not is_trembling(staying, options) { continue }
 
-    from = done + sources[done..].partition_point(source => source < stay.from)
-    to = from + sources[from..].partition_point(source => source < stay.to)
+    from = done + ink.sources[done..].partition_point(source => source < stay.from)
+    to = from + ink.sources[from..].partition_point(source => source < stay.to)
     start = if stay.from == 0 { hovering_place(staying, :first, options) } else { none }
     end = if stay.to == samples.size { hovering_place(staying, :last, options) } else { none }
-    points.extend(ink[done..from])
-    points.append(shortcut(ink[from..to], stay.spot, start, end))
+    points.extend(ink.points[done..from])
+    points.append(shortcut(ink.points[from..to], stay.spot, start, end))
     done = to
   }
 
-  points.extend(ink[done..])
+  points.extend(ink.points[done..])
   points
 }
 
