@@ -13,7 +13,7 @@ import ./src/freehand/trace { Trace }
 import ./src/freehand/tracer { Tracer }
 import ./src/options
 import ./src/pauses/pause
-import ./src/pauses/steadying
+import ./src/pauses/steadying { Steadied }
 import ./src/pen
 import ./src/shapes/circle
 import ./src/shapes/ellipse
@@ -213,7 +213,6 @@ fn Stroke.remainder(self) -> List<Point> {
 // Its points are what `finish` would return with no taper. Shapes are checked against them.
 internal fn Stroke.untapered(self) -> Trace { @traced.followed_by(@tracer.remainder()) }
 
-// That ink without the trembling of its pauses. Shapes are fitted to this.
-internal fn Stroke.steadied(self, ink: Trace) -> List<Point> {
-  steadying.path(@samples, ink, for_tracing(@options))
+internal fn Stroke.steadied(self, ink: Trace) -> Steadied {
+  Steadied.of(ink, @samples, for_tracing(@options))
 }

@@ -19,7 +19,44 @@ const swinging_time = 500ms
 // This many samples show how far the pen otherwise goes, and keep a long hold's frames cheap.
 const max_compared = 4096
 
-pub fn path(samples: [Sample], ink: Trace, options: Options) -> List<Point> {
+// The untapered ink without the trembling of its pauses. Shapes are fitted to this.
+pub type Steadied {
+  pub readonly points: List<Point>,
+  // How much length the step to each point counts for.
+  pub readonly steps: List<F64>,
+}
+  claim @steps.size == @points.size
+
+pub fn Steadied.of(ink: Trace, samples: [Sample], options: Options) -> Steadied {
+  proved require is_in_order(samples)
+
+  points = without_trembling(ink, samples, options)
+  steps = step_lengths(points, options.still_radius)
+  Steadied { points, steps }
+}
+
+// The length of the step to each point, leaving out any small doubling back. A step only
+// counts for how much further it gets from an anchor, which moves up once the ink has left it.
+fn step_lengths(points: [Point], still_radius: F64) -> List<F64> {
+  claim result.size == points.size
+
+  var anchor = points.first()?.position() else return []
+  var steps = List.filled(points.size, 0.0), furthest = 0.0
+  for at in 1..points.size {
+    distance = (points[at].position() - anchor).length()
+    if distance <= furthest { continue }
+    steps[at] = distance - furthest
+    furthest = distance
+    if distance > still_radius {
+      anchor = points[at].position()
+      furthest = 0.0
+    }
+  }
+
+  steps
+}
+
+fn without_trembling(ink: Trace, samples: [Sample], options: Options) -> List<Point> {
   proved require is_in_order(samples)
 
   var points = List<Point>(), done: Size = 0

@@ -1,7 +1,8 @@
 // Proposes shapes for a stroke by least squares, and chooses among those that are close enough.
-// Which those are is for `Shape.fits_along` and `outline.fits` to say.
+// Which those are is for `Shape.fits` and `outline.fits` to say.
 
 import ../options { Options }
+import ../pauses/steadying { Steadied }
 import ../pen { Point, Position, Sample, point_at }
 import ./breadth
 import ./circle
@@ -25,9 +26,9 @@ pub data Offer {
   points: List<Point>,
 }
 
-// Shapes are proposed for the path, which is the ink without its pauses' trembling. They still have
-// to fit all of the samples and the ink.
-pub fn offer(samples: [Sample], ink: [Point], path: [Point], options: Options) -> Offer? {
+// Shapes are proposed for the steadied ink. They still have to fit all of the samples, and all of
+// the untapered `ink`.
+pub fn offer(samples: [Sample], ink: [Point], steadied: Steadied, options: Options) -> Offer? {
   claim if result is some(offered) {
     options.shape_kinds.has(offered.shape.kind())
       and options.shape_tolerance is some(allowed)
@@ -37,15 +38,14 @@ pub fn offer(samples: [Sample], ink: [Point], path: [Point], options: Options) -
   }
 
   tolerance = try options.shape_tolerance
-  steps = readings.step_lengths(path, options.still_radius)
-  spread = try Spread.of(path, steps)
+  spread = try Spread.of(steadied)
   drawing = Drawing {
     samples,
     ink,
-    path,
+    steadied,
     spread,
-    readings: readings.along(path, steps),
-    pieces: readings.pieces(path, steps, spread.stoutness()),
+    readings: readings.along(steadied),
+    pieces: readings.pieces(steadied, spread.stoutness()),
     tolerance,
     // Any blot would fit a shape that's no bigger than the tolerance around it.
     min_extent: 2.0 * max(tolerance, options.still_radius),
@@ -60,7 +60,7 @@ pub fn offer(samples: [Sample], ink: [Point], path: [Point], options: Options) -
 data Drawing {
   samples: [Sample],
   ink: [Point],
-  path: [Point],
+  steadied: read Steadied,
   spread: Spread,
   readings: List<Position>,
   pieces: List<Piece>,
@@ -130,7 +130,7 @@ fn Drawing.proposal(self, kind: Kind) -> Shape? {
   claim if result is some(shape) { shape.kind() == kind }
 
   match kind {
-    :line => :line((try line.fit(@path, @spread)).with_ends_near(@ink, @tolerance))
+    :line => :line((try line.fit(@steadied, @spread)).with_ends_near(@ink, @tolerance))
     :circle => :circle(try circle.fit(@spread))
     :ellipse => {
       fitted = try ellipse.fit(@readings, @spread.middle, @spread.axis())
@@ -153,15 +153,26 @@ fn Drawing.fit(self, shape: Shape) -> Offer? {
 fn Drawing.offer_of(self, shape: Shape) -> Offer? {
   claim if result is some(offered) { identical(offered.shape, shape) and @is_close_to(offered) }
 
-  if not (shape.least_extent() > @min_extent
-      and shape.fits_along(@path, @samples, @ink, @tolerance)) {
-    return none
-  }
-
-  if shape is not (:line(_) | :circle(_)) and not @is_broad() { return none }
+  if not (shape.least_extent() > @min_extent and @shows(shape)) { return none }
   points = shape.outline(@tolerance).map(place => point_at(place, @width))
   if not outline.fits(points, @samples, @ink, @tolerance) { return none }
   Offer { shape, points }
+}
+
+// Whether the shape is what was drawn.
+fn Drawing.shows(self, shape: Shape) -> Bool {
+  claim if result {
+    shape.is_near_all(@samples, @ink, @tolerance) and shape.has_every_side_in(@ink, @tolerance)
+  }
+
+  match shape {
+    // A pause's trembling isn't doubling back, so the steadied ink is what has to draw a line.
+    :line(line) =>
+      shape.is_near(@samples, @ink, @tolerance) and line.is_drawn_by(@steadied.points, @tolerance)
+    :circle(_) => shape.fits(@samples, @ink, @tolerance)
+    :ellipse(_) | :rectangle(_) | :triangle(_) =>
+      shape.fits(@samples, @ink, @tolerance) and @is_broad()
+  }
 }
 
 spec fn Drawing.is_close_to(self, offered: Offer) -> Bool {

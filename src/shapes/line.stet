@@ -1,4 +1,5 @@
 import ../geometry { Segment }
+import ../pauses/steadying { Steadied }
 import ../pen { Point, Position }
 import ./ends
 import ./spread { Spread }
@@ -9,12 +10,13 @@ internal fn Line.distance_to(self, position: Position) -> F64 {
   Segment { start: @start, end: @end }.distance_to(position)
 }
 
-// Ink that doubles back is scratching something out, and isn't meant as a line.
-internal fn Line.is_drawn_by(self, ink: [Point], tolerance: F64) -> Bool {
-  [first, .., last] = ink else return false
+// Whether the points go from one end to the other. Any that double back are scratching something
+// out, and aren't meant as a line.
+internal fn Line.is_drawn_by(self, points: [Point], tolerance: F64) -> Bool {
+  [first, .., last] = points else return false
   direction = (@end - @start).normalize() else return false
   var furthest = 0.0
-  for point in ink {
+  for point in points {
     progress = (point.position() - @start).dot(direction)
     if progress < furthest - tolerance { return false }
     furthest = max(furthest, progress)
@@ -24,9 +26,9 @@ internal fn Line.is_drawn_by(self, ink: [Point], tolerance: F64) -> Bool {
     and (last.position() - @end).length() <= tolerance
 }
 
-// The line along the spread's axis, cut off level with the ink's two ends.
-pub fn fit(ink: [Point], spread: Spread) -> Line? {
-  [first, .., last] = ink else return none
+// The line along the spread's axis, cut off level with the steadied ink's two ends.
+pub fn fit(steadied: Steadied, spread: Spread) -> Line? {
+  [first, .., last] = steadied.points else return none
   middle = spread.middle
   axis = spread.axis()
   Line {

@@ -79,24 +79,14 @@ pub fn Shape.fits(self, samples: [Sample], ink: [Point], tolerance: F64) -> Bool
     @is_near_all(samples, ink, tolerance) and @has_every_side_in(ink, tolerance)
   }
 
-  @fits_along(ink, samples, ink, tolerance)
+  @is_near(samples, ink, tolerance) and @is_drawn_by(ink, tolerance)
 }
 
-// The same, but a line only has to be traced by the path, which leaves out the ink's trembling.
-internal fn Shape.fits_along(
-  self,
-  path: [Point],
-  samples: [Sample],
-  ink: [Point],
-  tolerance: F64,
-) -> Bool {
-  claim if result {
-    @is_near_all(samples, ink, tolerance) and @has_every_side_in(ink, tolerance)
-  }
+internal fn Shape.is_near(self, samples: [Sample], ink: [Point], tolerance: F64) -> Bool {
+  claim result == @is_near_all(samples, ink, tolerance)
 
   samples.all(sample => @distance_to(sample.position()) <= tolerance)
     and ink.all(point => @distance_to(point.position()) <= tolerance)
-    and @is_drawn_by(if self is :line(_) { path } else { ink }, tolerance)
 }
 
 pub spec fn Shape.is_near_all(self, samples: [Sample], ink: [Point], tolerance: F64) -> Bool {

@@ -2,11 +2,13 @@
 
 import vectors { vec2 }
 import ../geometry
-import ../pen { Point, Position }
+import ../pauses/steadying { Steadied }
+import ../pen { Position }
 import ./tilt
 
-// The ink's means: of its position, its width, and products of the offsets from that position.
-// Each point counts for the length of ink around it, so a slow part counts no more than a fast one.
+// The steadied ink's means: of its position, its width, and products of the offsets from that
+// position. Each point counts for the length of ink around it, so a slow part counts no more than a
+// fast one.
 pub data Spread {
   middle: Position,
   width: F64,
@@ -18,13 +20,12 @@ pub data Spread {
 }
 
 // Returns none if the ink has no length.
-pub fn Spread.of(ink: [Point], steps: [F64]) -> Spread? {
-  require steps.size == ink.size
-
-  origin = (try ink.first()).position()
+pub fn Spread.of(steadied: Steadied) -> Spread? {
+  Steadied { points, steps } = steadied
+  origin = (try points.first()).position()
   lengths = lengths_around(steps)
   var total = 0.0, offsets = Position.zero(), widths = 0.0
-  for at, point in ink {
+  for at, point in points {
     length = lengths[at]
     total += length
     offsets += (point.position() - origin) * length
@@ -33,7 +34,7 @@ pub fn Spread.of(ink: [Point], steps: [F64]) -> Spread? {
 
   if total == 0.0 { return none }
   var spread = Spread { middle: origin + offsets / total, width: widths / total }
-  for at, point in ink {
+  for at, point in points {
     share = lengths[at] / total
     offset = point.position() - spread.middle
     spread.xx += share * offset.x * offset.x
