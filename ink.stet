@@ -15,6 +15,7 @@ import ./src/options
 import ./src/pauses/pause
 import ./src/pauses/steadying { Steadied }
 import ./src/pen
+import ./src/shapes/choice
 import ./src/shapes/circle
 import ./src/shapes/ellipse
 import ./src/shapes/fitting
@@ -162,7 +163,7 @@ pub fn Stroke.preview(self, now: Duration) -> Preview {
   claim if pause.has_paused(@samples, now, @options) {
     identical(
       result.offer,
-      fitting.offer(@samples, @untapered().points, @steadied(@untapered()), @options),
+      choice.offer(@samples, @untapered().points, @steadied(@untapered()), @options),
     )
   }
 
@@ -178,7 +179,7 @@ fn Stroke.offer(self, now: Duration) -> Offer? {
   }
 
   ink = @untapered()
-  fitting.offer(@samples, ink.points, @steadied(ink), @options)
+  choice.offer(@samples, ink.points, @steadied(ink), @options)
 }
 
 // Returns the whole stroke as it was drawn: the settled points, and then the rest of the way to the

@@ -1,5 +1,4 @@
-// Proposes shapes for a stroke by least squares, and chooses among those that are close enough.
-// Which those are is for `Shape.fits` and `outline.fits` to say.
+// Proposes a shape of each kind for a stroke by least squares, and checks that it's close enough.
 
 import ../options { Options }
 import ../pauses/steadying { Steadied }
@@ -15,10 +14,6 @@ import ./shape { Kind, Shape }
 import ./spread { Spread }
 import ./triangle
 
-// An ellipse is nearly always nearer than a circle. So if both fit, its long radius has to be this
-// many times its short one.
-const min_elongation = 1.25
-
 // A shape that the caller may draw in place of the whole stroke.
 pub data Offer {
   shape: Shape,
@@ -26,20 +21,29 @@ pub data Offer {
   points: List<Point>,
 }
 
-// Shapes are proposed for the steadied ink. They still have to fit all of the samples, and all of
-// the untapered `ink`.
-pub fn offer(samples: [Sample], ink: [Point], steadied: Steadied, options: Options) -> Offer? {
-  claim if result is some(offered) {
-    options.shape_kinds.has(offered.shape.kind())
-      and options.shape_tolerance is some(allowed)
-      and offered.shape.has_every_side_in(ink, allowed)
-      and offered.shape.is_near_all(samples, ink, allowed)
-      and outline.is_near_all(offered.points, samples, ink, allowed)
-  }
+// A stroke, and what a shape needs in order to stand for it.
+pub type Drawing {
+  samples: [Sample],
+  ink: [Point],
+  steadied: read Steadied,
+  spread: Spread,
+  readings: List<Position>,
+  pieces: List<Piece>,
+  tolerance: F64,
+  min_extent: F64,
+  width: F64,
+}
 
+// Returns none if offers are off, or the ink has no length.
+pub fn Drawing.of(
+  samples: [Sample],
+  ink: [Point],
+  steadied: Steadied,
+  options: Options,
+) -> Drawing? {
   tolerance = try options.shape_tolerance
   spread = try Spread.of(steadied)
-  drawing = Drawing {
+  Drawing {
     samples,
     ink,
     steadied,
@@ -52,81 +56,17 @@ pub fn offer(samples: [Sample], ink: [Point], steadied: Steadied, options: Optio
     // Rounding could take the mean just out of range.
     width: spread.width.clamp(options.min_width, options.max_width),
   }
-
-  drawing.best_fit(options.shape_kinds)
 }
 
-// A stroke, and what a shape needs in order to stand for it.
-data Drawing {
-  samples: [Sample],
-  ink: [Point],
-  steadied: read Steadied,
-  spread: Spread,
-  readings: List<Position>,
-  pieces: List<Piece>,
-  tolerance: F64,
-  min_extent: F64,
-  width: F64,
-}
-
-fn Drawing.best_fit(self, kinds: [Kind]) -> Offer? {
-  claim if result is some(offered) { kinds.has(offered.shape.kind()) and @is_close_to(offered) }
-  claim (result is not none) == any kind in kinds { @fit_of(kind) is not none }
-
-  if @fit_if_allowed(:line, kinds) is some(line) { return line }
-
-  // Checking a shape costs far more than ranking it, so those after the winner aren't checked.
-  circle = @fit_if_allowed(:circle, kinds)
-  for rival in @rivals(kinds) {
-    if circle is not none and is_nearly_round(rival.shape) { continue }
-    found = if rival.shape is :circle(_) { circle } else { @fit(rival.shape) }
-    if found is not none { return found }
-  }
-
-  none
-}
-
-fn is_nearly_round(shape: Shape) -> Bool {
-  shape is :ellipse(oval) and oval.long_radius() < min_elongation * oval.short_radius()
-}
-
-data Rival { shape: Shape, mean_distance: F64 }
-
-// The proposals for the closed kinds that are allowed, nearest first. A tie keeps the order here.
-fn Drawing.rivals(self, kinds: [Kind]) -> List<Rival> {
-  claim every rival in result {
-    kinds.has(rival.shape.kind()) and identical(@proposal(rival.shape.kind()), some(rival.shape))
-  }
-
-  claim every kind in kinds {
-    if kind != :line and @proposal(kind) is some(shape) {
-      any rival in result { identical(rival.shape, shape) }
-    }
-  }
-
-  var rivals = List<Rival>()
-  for kind in [Kind.circle, :ellipse, :rectangle, :triangle] {
-    if kinds.has(kind) and @proposal(kind) is some(shape) {
-      rivals.push(Rival { shape, mean_distance: @mean_distance(shape) })
-    }
-  }
-
-  rivals.sorted_by(rival => rival.mean_distance)
-}
-
-fn Drawing.mean_distance(self, shape: Shape) -> F64 {
+pub fn Drawing.mean_distance(self, shape: Shape) -> F64 {
   var total = 0.0
   for reading in @readings { total += shape.distance_to(reading) }
   total / F64(@readings.size)
 }
 
-fn Drawing.fit_if_allowed(self, kind: Kind, kinds: [Kind]) -> Offer? {
-  if kinds.has(kind) { @fit_of(kind) } else { none }
-}
+pub fn Drawing.fit_of(self, kind: Kind) -> Offer? { @fit(try @proposal(kind)) }
 
-fn Drawing.fit_of(self, kind: Kind) -> Offer? { @fit(try @proposal(kind)) }
-
-fn Drawing.proposal(self, kind: Kind) -> Shape? {
+pub fn Drawing.proposal(self, kind: Kind) -> Shape? {
   claim if result is some(shape) { shape.kind() == kind }
 
   match kind {
@@ -142,7 +82,7 @@ fn Drawing.proposal(self, kind: Kind) -> Shape? {
 }
 
 // Offers the shape level if it can be, and otherwise as it is.
-fn Drawing.fit(self, shape: Shape) -> Offer? {
+pub fn Drawing.fit(self, shape: Shape) -> Offer? {
   claim if result is some(found) { found.shape.kind() == shape.kind() and @is_close_to(found) }
 
   if shape.leveled() is some(level) and @offer_of(level) is some(offered) { return offered }
@@ -175,7 +115,7 @@ fn Drawing.shows(self, shape: Shape) -> Bool {
   }
 }
 
-spec fn Drawing.is_close_to(self, offered: Offer) -> Bool {
+pub spec fn Drawing.is_close_to(self, offered: Offer) -> Bool {
   offered.shape.has_every_side_in(@ink, @tolerance)
     and offered.shape.is_near_all(@samples, @ink, @tolerance)
     and outline.is_near_all(offered.points, @samples, @ink, @tolerance)
