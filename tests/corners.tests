@@ -1,6 +1,8 @@
 import ink { Options, Point, Sample }
 import vectors { vec2 }
-import ./hand { Spot, around, distance_to_path, ink_of, largest, sample_at, shaken, through, turns }
+import ./hand {
+  Spot, around, distance_to_path, holding, ink_of, largest, sample_at, shaken, through, turns,
+}
 
 // Goes along the x axis to the origin, and then turns by the given angle.
 fn bent_line(degrees: F64, speed: F64) -> List<Sample> {
@@ -93,7 +95,7 @@ test "a corner that falls between two samples can be rounded, but stays near the
 
 test "a corner survives the pen trembling on it" {
   var samples = through([(-80.0, 0.0), (0.0, 0.0)], 200.0)
-  for _ in 0..60 { samples.push(sample_at(Spot.zero(), 8ms * samples.size)) }
+  samples.append(holding(sample_at(Spot.zero(), 8ms * samples.size), 60, 8ms))
   for y in 1..50 {
     samples.push(sample_at(vec2(0.0, 1.6 * F64(y)), 8ms * samples.size))
   }

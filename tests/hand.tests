@@ -73,10 +73,18 @@ pub fn shaken(samples: [Sample], amount: F64, seed: Int = 1) -> List<Sample> {
   })
 }
 
+pub fn with_pressure(samples: [Sample], pressure: F64) -> List<Sample> {
+  samples.map(sample => Sample { ..sample, pressure })
+}
+
+// Keeps the pen exactly still. The given sample is the first of `count`.
+pub fn holding(first: Sample, count: Size, interval: Duration = 10ms) -> List<Sample> {
+  List.filled_by(count, at => Sample { ..first, time: first.time + interval * at })
+}
+
 // Keeps the pen at the last sample for five more seconds.
 pub fn held(samples: [Sample]) -> List<Sample> {
-  last = samples[samples.size - 1]
-  samples + List.filled_by(500, at => Sample { ..last, time: last.time + 10ms * (at + 1) })
+  samples + holding(samples[samples.size - 1], 501)[1..]
 }
 
 // Sways the pen by up to `height` along each axis, at 8.3 Hz in x and 9.4 Hz in y.
@@ -90,11 +98,7 @@ pub fn with_tremor(samples: [Sample], height: F64) -> List<Sample> {
 
 // Presses hard at a spot, with a tremor that began one sample earlier.
 pub fn shaky_hold(spot: Spot, seconds: Size, height: F64) -> List<Sample> {
-  still = List.filled_by(100 * seconds, at => {
-    Sample { x: spot.x, y: spot.y, pressure: 1.0, time: 10ms * (at + 1) }
-  })
-
-  with_tremor(still, height)
+  with_tremor(with_pressure(holding(sample_at(spot, 10ms), 100 * seconds), 1.0), height)
 }
 
 // Stamps the samples 10 ms apart, so that parts of a stroke can be joined.

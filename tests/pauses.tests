@@ -3,7 +3,7 @@ import ink { BadSample, Options, Sample, Stroke }
 import math { tau }
 import random
 import vectors { vec2 }
-import ./hand { is_still_at, sample_at, stroke_of }
+import ./hand { is_still_at, sample_at, shaky_hold, stroke_of, with_pressure }
 
 // It ends at (200, 0) at 500 ms, and its sample before that is just within the still radius.
 fn line() -> List<Sample> { List.filled_by(51, at => on_axis(4.0 * F64(at), 10ms * at)) }
@@ -19,11 +19,9 @@ fn is_line_offered(stroke: Stroke, now: Duration) -> Bool {
 test "a shaky hold brings an offer once, and it stays" {
   height = each(2.0, 1.5, 2.5)
   var stroke = stroke_of(line())
-  for report in 1..=500 {
-    angle = tau * F64(report) / 100.0
-    sway = vec2((8.3 * angle).sin(), (9.4 * angle).sin()) * height
-    time = 500ms + 10ms * report
-    _ = stroke.add([sample_at(vec2(200.0, 0.0) + sway, time)])
+  for sample in with_pressure(shaky_hold(vec2(200.0, 0.0), 5, height), 0.5) {
+    time = 500ms + sample.time
+    _ = stroke.add([Sample { ..sample, time }])
     expect is_line_offered(stroke, time) == (time >= 990ms)
   }
 }

@@ -1,22 +1,18 @@
 // Trembling during a pause barely changes an offer, and creeping still draws one. The test whose
 // title begins with "limit" marks what README.md lists under Limits, so change the two together.
-import ink { Kind, Offer, Options, Sample }
+import ink { Kind, Offer, Options, Sample, Stroke }
 import math { tau }
 import random { Rng }
 import vectors { vec2 }
 import ./hand {
-  Spot, around, between, box, in_turn, offer_for, oval, shaken, shaky_hold, stroke_of, through,
-  turned, visiting, walk, with_tremor,
+  Spot, around, between, box, held, holding, in_turn, offer_for, oval, sample_at, shaken,
+  shaky_hold, stroke_of, through, turned, visiting, walk, with_pressure, with_tremor,
 }
 
 // The light pressure gives a width of 1.6, and the hard one 4.
-fn light(samples: [Sample]) -> List<Sample> {
-  samples.map(sample => Sample { ..sample, pressure: 0.2 })
-}
+fn light(samples: [Sample]) -> List<Sample> { with_pressure(samples, 0.2) }
 
-fn hard(samples: [Sample]) -> List<Sample> {
-  samples.map(sample => Sample { ..sample, pressure: 1.0 })
-}
+fn hard(samples: [Sample]) -> List<Sample> { with_pressure(samples, 1.0) }
 
 fn is_light(offer: Offer?, kind: Kind) -> Bool {
   offer is some(found) and found.shape.kind() == kind and found.points[0].width.is_near(1.6, 0.3)
@@ -157,4 +153,71 @@ test "the part of a figure that the pen creeps along counts in full" {
   height = each(0.0, 0.3, 2.0)
   crept = offer_for(in_turn(first + hard(with_tremor(creeping, height))))
   expect_alike(crept, offer_for(first + hard(second)), 0.5 + height, 0.15)
+}
+
+test "a bowed line's offer lasts through a long, trembling hold" {
+  var stroke = stroke_of(through([(0.0, 0.0), (100.0, 13.0), (200.0, 0.0)], 200.0))
+  rest = holding(sample_at(vec2(200.0, 0.0), 2s), 1250, 8ms)
+  for second in shaken(rest, 1.0).chunks(125) {
+    _ = stroke.add(second)
+    expect stroke.preview(second[0].time).offer is not none
+  }
+}
+
+test "a trembling box is offered level in every frame of its hold, however it's batched" {
+  samples = with_tremor(held(box(200.0, 100.0)), 1.5)
+  var stroke = Stroke.new(), offer: Offer? = none
+  for sample in samples {
+    _ = stroke.add([sample])
+    is_due = offer is not none or sample.time >= 3600ms
+    offer = stroke.preview(sample.time).offer
+    if is_due {
+      expect offer?.shape is some(:rectangle(rectangle)) and rectangle.angle == 0.0
+    }
+  }
+
+  expect offer == stroke_of(samples).preview(8s).offer
+}
+
+// Stops the pen at one of the samples, where it presses hard and trembles for some reports.
+fn with_rest(samples: [Sample], at: Size, reports: Size, height: F64) -> List<Sample> {
+  rest = hard(holding(samples[at], reports, 8ms))
+  later = samples[at..].map(sample => Sample { ..sample, time: sample.time + 8ms * reports })
+  samples[..=at] + with_tremor(rest, height) + later
+}
+
+fn held_offer(samples: [Sample]) -> Offer {
+  options = Options { still_radius: 9.0, shape_tolerance: 20.0 }
+  stroke_of(samples, options).preview(1h).offer else panic("no offer")
+}
+
+fn expect_rest_counts_for_little(is_oval: Bool, place: u8, length: u8, height: u8) {
+  samples = if is_oval {
+    around(60.0, 1.0, 100).map(sample => Sample { ..sample, x: sample.x * 1.2 })
+  } else {
+    through([(0.0, 0.0), (200.0, 13.0), (400.0, 0.0)], 500.0)
+  }
+
+  at = (samples.size - 1) * Int(place) / 255
+  rested = held_offer(with_rest(samples, at, 2 * Int(length), 3.0 * F64(height) / 255.0))
+  unbroken = held_offer(samples)
+  expect rested.points.size == unbroken.points.size
+  for index, point in unbroken.points {
+    expect (rested.points[index].position() - point.position()).length() < 1.0
+    expect rested.points[index].width.is_near(point.width, 0.15)
+  }
+}
+
+test "a rest counts for little in a shape, wherever it is and however long" (
+  is_oval: Bool,
+  place: u8,
+  length: u8,
+  height: u8,
+) {
+  expect_rest_counts_for_little(is_oval, place, length, height)
+}
+
+test "the way in to a short rest, at or near a line's end, isn't taken for part of its swing" {
+  expect_rest_counts_for_little(false, 253, 20, 196)
+  expect_rest_counts_for_little(false, 255, 16, 255)
 }

@@ -2,8 +2,8 @@ import ink { Circle, Line, Options, Sample, Shape, Stroke }
 import math { tau }
 import vectors { vec2 }
 import ./hand {
-  Move, Spot, around, distance_to_path, expect_close_if_offered, ink_of, largest, offer_for,
-  sample_at, scribble, shaken, stroke_of, through, walk,
+  Move, Spot, around, distance_to_path, expect_close_if_offered, holding, ink_of, largest,
+  offer_for, sample_at, scribble, shaken, stroke_of, through, walk,
 }
 
 fn shaky_line_to(x: F64, y: F64) -> List<Sample> {
@@ -30,7 +30,7 @@ test "the offer waits for the hold time" {
 
 test "a trembling hold keeps the offer up, and moving on takes it back" {
   var stroke = stroke_of(through([(0.0, 0.0), (200.0, 0.0)], 1000.0))
-  rest = List.filled_by(200, at => sample_at(vec2(200.0, 0.0), 200ms + 10ms * at))
+  rest = holding(sample_at(vec2(200.0, 0.0), 200ms), 200)
   for sample in shaken(rest, 1.0) {
     _ = stroke.add([sample])
     expect (stroke.preview(sample.time).offer is not none) == (sample.time >= 700ms)

@@ -3,7 +3,8 @@ import ink { Kind, Sample }
 import random
 import vectors { vec2 }
 import ./hand {
-  Spot, between, in_turn, offer_for, shaky_hold, stroke_of, through, turned, walk, with_tremor,
+  Spot, between, in_turn, offer_for, shaky_hold, stroke_of, through, turned, walk, with_pressure,
+  with_tremor,
 }
 
 fn thin_triangle() -> List<Sample> {
@@ -18,7 +19,7 @@ test "a thin triangle or box is offered from partway along a side" {
 }
 
 test "a thin triangle's offer stays through a trembling hold" {
-  hold = shaky_hold(vec2(700.0, 0.0), 5, 1.0).map(sample => Sample { ..sample, pressure: 0.5 })
+  hold = with_pressure(shaky_hold(vec2(700.0, 0.0), 5, 1.0), 0.5)
   samples = in_turn(thin_triangle() + hold)
   var stroke = stroke_of(samples[..samples.size - 440])
   for sample in samples.last_items(440) {

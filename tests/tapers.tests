@@ -2,7 +2,8 @@
 import ink { Options, Point, Sample }
 import vectors { vec2 }
 import ./hand {
-  around, box, held, ink_of, offer_for, oval, sample_at, shaken, stroke_of, turned, walk,
+  around, box, held, holding, ink_of, offer_for, oval, sample_at, shaken, stroke_of, turned, walk,
+  with_pressure,
 }
 
 const tapered = Options { taper: 10.0 }
@@ -45,7 +46,7 @@ test "there's no taper by default" {
 }
 
 test "a taper goes down to the least width" {
-  samples = line_to(200.0).map(sample => Sample { ..sample, pressure: 1.0 })
+  samples = with_pressure(line_to(200.0), 1.0)
   points = ink_of(samples, Options { ..tapered, min_width: 0.0, max_width: 6.0 })
   for x in [0.0, 200.0] { expect widths_at(points, x) == [0.0] }
   for x in [4.0, 196.0] { expect_near(widths_at(points, x), [2.4]) }
@@ -58,7 +59,7 @@ test "a short dash has its full width in the middle" {
 }
 
 test "ink with no length isn't tapered" {
-  tap = List.filled_by(20, at => sample_at(vec2(5.0, 5.0), 10ms * at))
+  tap = holding(sample_at(vec2(5.0, 5.0), 0s), 20)
   expect ink_of(tap, tapered) == [Point { x: 5.0, y: 5.0, width: 2.5 }]
   expect ink_of([], tapered).is_empty()
 }

@@ -1,10 +1,8 @@
 // A hand's tremor is a rhythm, which is harder to tell from drawing than noise is. The tests whose
 // titles begin with "limit" mark what README.md lists under Limits, so change the two together.
-import ink { Offer, Options, Point, Sample, Stroke }
+import ink { Options, Point, Sample }
 import vectors { vec2 }
-import ./hand {
-  around, box, held, ink_of, largest, sample_at, shaken, stroke_of, through, turns, with_tremor,
-}
+import ./hand { holding, ink_of, largest, sample_at, stroke_of, through, turns, with_tremor }
 
 // The middle of the ink for a line along the x axis.
 fn trembling_line(height: F64, speed: F64, options: Options = Options {}) -> List<Point> {
@@ -97,7 +95,7 @@ test "the ink never sways further than the hand" {
 fn offer_changes(height: F64, options: Options = Options {}) -> List<Duration> {
   var stroke = stroke_of(through([(0.0, 0.0), (200.0, 0.0)], 1000.0), options)
   var changes = List<Duration>(), was_offered = false
-  rest = List.filled_by(375, at => sample_at(vec2(200.0, 0.0), 200ms + 8ms * at))
+  rest = holding(sample_at(vec2(200.0, 0.0), 200ms), 375, 8ms)
   for sample in with_tremor(rest, height) {
     _ = stroke.add([sample])
     is_offered = stroke.preview(sample.time).offer is not none
@@ -138,75 +136,4 @@ test "limit: a line isn't offered if the tolerance doesn't cover the swing from 
     still_radius: 12.0,
     shape_tolerance: each(6.0, 8.0, 12.0),
   }).size == 1
-}
-
-test "a bowed line's offer lasts through a long, trembling hold" {
-  var stroke = stroke_of(through([(0.0, 0.0), (100.0, 13.0), (200.0, 0.0)], 200.0))
-  rest = List.filled_by(1250, at => sample_at(vec2(200.0, 0.0), 2s + 8ms * at))
-  for second in shaken(rest, 1.0).chunks(125) {
-    _ = stroke.add(second)
-    expect stroke.preview(second[0].time).offer is not none
-  }
-}
-
-test "a trembling box is offered level in every frame of its hold, however it's batched" {
-  samples = with_tremor(held(box(200.0, 100.0)), 1.5)
-  var stroke = Stroke.new(), offer: Offer? = none
-  for sample in samples {
-    _ = stroke.add([sample])
-    is_due = offer is not none or sample.time >= 3600ms
-    offer = stroke.preview(sample.time).offer
-    if is_due {
-      expect offer?.shape is some(:rectangle(rectangle)) and rectangle.angle == 0.0
-    }
-  }
-
-  expect offer == stroke_of(samples).preview(8s).offer
-}
-
-// Stops the pen at one of the samples, where it presses hard and trembles for some reports.
-fn with_rest(samples: [Sample], at: Size, reports: Size, height: F64) -> List<Sample> {
-  stop = samples[at]
-  rest = List.filled_by(reports, report => {
-    Sample { ..stop, pressure: 1.0, time: stop.time + 8ms * report }
-  })
-
-  later = samples[at..].map(sample => Sample { ..sample, time: sample.time + 8ms * reports })
-  samples[..=at] + with_tremor(rest, height) + later
-}
-
-fn held_offer(samples: [Sample]) -> Offer {
-  options = Options { still_radius: 9.0, shape_tolerance: 20.0 }
-  stroke_of(samples, options).preview(1h).offer else panic("no offer")
-}
-
-fn expect_rest_counts_for_little(is_oval: Bool, place: u8, length: u8, height: u8) {
-  samples = if is_oval {
-    around(60.0, 1.0, 100).map(sample => Sample { ..sample, x: sample.x * 1.2 })
-  } else {
-    through([(0.0, 0.0), (200.0, 13.0), (400.0, 0.0)], 500.0)
-  }
-
-  at = (samples.size - 1) * Int(place) / 255
-  rested = held_offer(with_rest(samples, at, 2 * Int(length), 3.0 * F64(height) / 255.0))
-  unbroken = held_offer(samples)
-  expect rested.points.size == unbroken.points.size
-  for index, point in unbroken.points {
-    expect (rested.points[index].position() - point.position()).length() < 1.0
-    expect rested.points[index].width.is_near(point.width, 0.15)
-  }
-}
-
-test "a rest counts for little in a shape, wherever it is and however long" (
-  is_oval: Bool,
-  place: u8,
-  length: u8,
-  height: u8,
-) {
-  expect_rest_counts_for_little(is_oval, place, length, height)
-}
-
-test "the way in to a short rest, at or near a line's end, isn't taken for part of its swing" {
-  expect_rest_counts_for_little(false, 253, 20, 196)
-  expect_rest_counts_for_little(false, 255, 16, 255)
 }
