@@ -4,17 +4,8 @@ import ink { Sample }
 import math { tau }
 import random { Rng }
 import vectors { vec2 }
-import ./hand { Spot, around, between, ink_of, shaken, turned, turns, visiting, with_tremor }
-
-// Where the ink turns by over 55°.
-fn sharp_places(samples: [Sample]) -> List<Spot> {
-  points = ink_of(samples)
-  var places = List<Spot>()
-  for at, turn in turns(points) {
-    if turn > 55.0 { places.push(points[at + 1].position()) }
-  }
-
-  places
+import ./hand {
+  Spot, around, between, ink_of, kept_degrees, shaken, turned, turns_over, visiting, with_tremor,
 }
 
 test "the edge of a cloud keeps its corners" {
@@ -34,10 +25,10 @@ test "the edge of a cloud keeps its corners" {
     middle + vec2(angle.sin(), angle.cos() - half.cos()) * radius
   })
 
-  places = sharp_places(visiting(spots, interval))
-  expect places.size == 4
-  for at, place in places {
-    expect (place - vec2(chord * F64(at + 1), 0.0)).length() <= 0.1
+  corners = turns_over(kept_degrees, ink_of(visiting(spots, interval)))
+  expect corners.size == 4
+  for at, corner in corners {
+    expect (corner.place - vec2(chord * F64(at + 1), 0.0)).length() <= 0.1
   }
 }
 
@@ -69,7 +60,7 @@ table Sides | radius: F64 | degrees: F64 | least_step: F64 | most_step: F64 {
 }
 
 fn keeps_its_corner(samples: [Sample]) -> Bool {
-  sharp_places(samples) is [place] and place.length() <= 1.0
+  turns_over(kept_degrees, ink_of(samples)) is [corner] and corner.place.length() <= 1.0
 }
 
 test "a corner is kept, however its sides bend" (sides: Sides, seed: u32) {
@@ -89,7 +80,7 @@ fn kept_count(radius: F64, degrees: F64, jitter: F64 = 0.0) -> Int {
       100,
       seed => shaken(joined(edit rng, (-radius, -radius), degrees, 2.0), jitter, seed),
     )
-    .count(samples => sharp_places(samples).size == 1)
+    .count(samples => turns_over(kept_degrees, ink_of(samples)).size == 1)
 }
 
 test "limit: tighter sides need a sharper corner" {
@@ -108,7 +99,7 @@ test "limit: jitter can hide a right angle between curves" {
 fn cornered_rings(height: F64) -> Int {
   List.filled_by(100, at => 50.0 + 3.0 * F64(at)).count(speed => {
     steps = (tau * 30.0 / speed / 0.008).round().to_int() else panic("too long")
-    not sharp_places(with_tremor(around(30.0, 1.0, steps), height)).is_empty()
+    not turns_over(kept_degrees, ink_of(with_tremor(around(30.0, 1.0, steps), height))).is_empty()
   })
 }
 

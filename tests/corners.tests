@@ -1,11 +1,12 @@
 import ink { Options, Point, Sample }
 import vectors { vec2 }
 import ./hand {
-  Spot, around, distance_to_path, holding, ink_of, largest, sample_at, shaken, through, turns,
+  Spot, around, distance_to_path, holding, ink_of, kept_degrees, largest, sample_at, shaken,
+  through, turns, turns_over,
 }
 
 // Goes along the x axis to the origin, and then turns by the given angle.
-fn bent_line(degrees: F64, speed: F64) -> List<Sample> {
+fn elbow(degrees: F64, speed: F64) -> List<Sample> {
   angle = degrees.to_radians()
   through([(-80.0, 0.0), (0.0, 0.0), (80.0 * angle.cos(), 80.0 * angle.sin())], speed)
 }
@@ -21,13 +22,8 @@ fn zigzag(side: F64, degrees: F64, speed: F64) -> List<Sample> {
   through(List.filled_by(12, at => (tooth.x * F64(at), tooth.y * F64(at % 2))), speed)
 }
 
-// A rounded turn is spread over several points, so this only finds those that were kept.
-fn sharp_turns(samples: [Sample], options: Options = Options {}) -> List<F64> {
-  turns(ink_of(samples, options)).filter(turn => turn > 55.0)
-}
-
 test "a sharp corner is kept, with straight sides, at any speed" {
-  samples = bent_line(each(70.0, 90.0, -90.0, 135.0, 180.0), each(150.0, 400.0, 3000.0))
+  samples = elbow(each(70.0, 90.0, -90.0, 135.0, 180.0), each(150.0, 400.0, 3000.0))
   points = ink_of(samples)
   expect points.any(point => point.x == 0.0 and point.y == 0.0)
 
@@ -38,58 +34,60 @@ test "a sharp corner is kept, with straight sides, at any speed" {
 test "a turn of just over 65° is a corner, and one of just under is rounded" {
   side = each(1.0, -1.0)
   speed = each(150.0, 400.0, 3000.0)
-  expect sharp_turns(bent_line(65.1 * side, speed)) is [turn] and turn.is_near(65.1, 1e-6)
-  expect sharp_turns(bent_line(64.9 * side, speed)).is_empty()
+  expect turns_over(kept_degrees, ink_of(elbow(65.1 * side, speed))) is [turn]
+    and turn.degrees.is_near(65.1, 1e-6)
+  expect turns_over(kept_degrees, ink_of(elbow(64.9 * side, speed))).is_empty()
 }
 
 test "in small writing, a turn of just over 90° is a corner, and one of just under is rounded" {
   side = each(6.5, 8.0, 10.0)
   speed = each(170.0, 400.0)
-  kept = sharp_turns(zigzag(side, 90.1, speed))
-  expect kept.size == 10 and kept.all(turn => turn.is_near(90.1, 1e-6))
-  expect sharp_turns(zigzag(side, 89.9, speed)).is_empty()
+  kept = turns_over(kept_degrees, ink_of(zigzag(side, 90.1, speed)))
+  expect kept.size == 10 and kept.all(turn => turn.degrees.is_near(90.1, 1e-6))
+  expect turns_over(kept_degrees, ink_of(zigzag(side, 89.9, speed))).is_empty()
 }
 
 test "writing is small if its sides are shorter than the smoothing" {
   speed = each(170.0, 400.0)
-  expect sharp_turns(zigzag(12.1, 65.1, speed)).size == 10
-  expect sharp_turns(zigzag(11.9, 65.1, speed)).is_empty()
+  expect turns_over(kept_degrees, ink_of(zigzag(12.1, 65.1, speed))).size == 10
+  expect turns_over(kept_degrees, ink_of(zigzag(11.9, 65.1, speed))).is_empty()
 }
 
 // The sample at the very point of the turn may be merged into the one before it.
 test "a slow pen's corner can take 70°, or 105° in small writing" {
   speed = each(7.0, 30.0, 60.0, 100.0)
-  expect sharp_turns(bent_line(70.0, speed)).size == 1
-  expect sharp_turns(bent_line(64.9, speed)).is_empty()
-  expect sharp_turns(zigzag(8.0, 105.0, speed)).size == 10
-  expect sharp_turns(zigzag(8.0, 89.9, speed)).is_empty()
+  expect turns_over(kept_degrees, ink_of(elbow(70.0, speed))).size == 1
+  expect turns_over(kept_degrees, ink_of(elbow(64.9, speed))).is_empty()
+  expect turns_over(kept_degrees, ink_of(zigzag(8.0, 105.0, speed))).size == 10
+  expect turns_over(kept_degrees, ink_of(zigzag(8.0, 89.9, speed))).is_empty()
 }
 
 test "writing under half the smoothing loses its corners, until the smoothing is lowered" {
   samples = zigzag(5.0, 120.0, each(30.0, 400.0))
-  expect sharp_turns(samples).is_empty()
-  expect sharp_turns(samples, Options { smoothing: 4.0 }).size == 10
+  expect turns_over(kept_degrees, ink_of(samples)).is_empty()
+  expect turns_over(kept_degrees, ink_of(samples, Options { smoothing: 4.0 })).size == 10
 }
 
 test "a very slow corner is kept to within the spacing of the knots" {
-  expect miss(ink_of(bent_line(each(90.0, 135.0, 180.0), each(7.0, 30.0))), Spot.zero()) <= 1.0
+  expect miss(ink_of(elbow(each(90.0, 135.0, 180.0), each(7.0, 30.0))), Spot.zero()) <= 1.0
 }
 
 test "a shaky corner is still one sharp turn" {
   degrees = each(90.0, 135.0)
-  points = ink_of(shaken(bent_line(degrees, 80.0), 0.5, seed: each(0..25)))
+  points = ink_of(shaken(elbow(degrees, 80.0), 0.5, seed: each(0..25)))
   expect miss(points, Spot.zero()) < 1.5
-  expect turns(points).count(turn => turn > 40.0) == 1
+  expect turns_over(40.0, points).size == 1
 }
 
 test "a corner isn't lost when two samples each find that the other sticks out further" {
-  expect sharp_turns(shaken(bent_line(90.0, 200.0), 1.0, seed: each(59, 81))).size == 1
+  expect turns_over(kept_degrees, ink_of(shaken(elbow(90.0, 200.0), 1.0, seed: each(59, 81)))).size
+    == 1
 }
 
 test "a corner that falls between two samples can be rounded, but stays near the samples' path" {
-  samples = bent_line(90.0, 700.0).filter(sample => sample.position() != Spot.zero())
+  samples = elbow(90.0, 700.0).filter(sample => sample.position() != Spot.zero())
   path = samples.map(sample => sample.position())
-  expect sharp_turns(samples).is_empty()
+  expect turns_over(kept_degrees, ink_of(samples)).is_empty()
   expect miss(ink_of(samples), Spot.zero()) < distance_to_path(Spot.zero(), path) + 0.3
 }
 

@@ -48,6 +48,13 @@ pub fn box(width: F64, height: F64) -> List<Sample> {
   walk([(0.0, 0.0), (width, 0.0), (width, height), (0.0, height), (0.0, 0.0)])
 }
 
+pub const triangle_corners = [(0.0, 0.0), (200.0, 0.0), (60.0, 150.0)]
+
+pub fn triangle() -> List<Sample> {
+  [a, b, c] = triangle_corners
+  walk([a, b, c, a])
+}
+
 pub fn walk(places: [(F64, F64)]) -> List<Sample> { through(places, 200.0, 10ms) }
 
 // Goes around the origin with a sample at each degree, 10 ms apart.
@@ -198,6 +205,22 @@ pub fn rounding(samples: [Sample]) -> F64 {
 
 // The angle in degrees that the ink turns through at each of its points.
 pub fn turns(points: [Point]) -> List<F64> { signed_turns(points).map(turn => turn.abs()) }
+
+// A rounded corner's turn is spread over several points, so only one that was kept is over this.
+pub const kept_degrees = 55.0
+
+pub data Turn { place: Spot, degrees: F64 }
+
+pub fn turns_over(limit: F64, points: [Point]) -> List<Turn> {
+  var found = List<Turn>()
+  for at, degrees in turns(points) {
+    if degrees > limit {
+      found.push(Turn { place: points[at + 1].position(), degrees })
+    }
+  }
+
+  found
+}
 
 // A turn from the x axis toward the y axis is positive.
 pub fn signed_turns(points: [Point]) -> List<F64> {

@@ -1,6 +1,6 @@
 // Which kinds of shape may be offered, and which one wins when several fit.
 import ink { Kind, Options, Sample }
-import ./hand { around, box, offer_for, oval, through, turned, walk }
+import ./hand { around, box, offer_for, oval, through, triangle, turned }
 
 fn kind_among(kinds: [Kind], samples: [Sample]) -> Kind? {
   offer_for(samples, Options { shape_kinds: kinds })?.shape.kind()
@@ -12,7 +12,7 @@ fn neat(kind: Kind) -> List<Sample> {
     :circle => around(60.0, 1.0, 200)
     :ellipse => oval(100.0, 50.0)
     :rectangle => box(200.0, 100.0)
-    :triangle => walk([(0.0, 0.0), (200.0, 0.0), (60.0, 150.0), (0.0, 0.0)])
+    :triangle => triangle()
   }
 }
 

@@ -1,7 +1,7 @@
 // These mark what README.md lists under Limits for shapes, so change the two together.
 import ink { Kind, Options, Sample, Stroke }
 import vectors { vec2 }
-import ./hand { box, held, offer_for, oval, sample_at, turned, walk, with_tremor }
+import ./hand { box, held, offer_for, oval, sample_at, triangle, turned, walk, with_tremor }
 import ./sketches { recognized, recognized_when_bowed }
 
 test "limit: a small figure is often no shape, or another kind" {
@@ -33,7 +33,7 @@ test "limit: a polygon whose corners are far off is often no shape" {
 test "limit: the fit can miss a figure that bows by most of the tolerance" {
   (kind, samples, count) = each(
     (Kind.rectangle, box(200.0, 100.0), 94),
-    (Kind.triangle, walk([(0.0, 0.0), (200.0, 0.0), (60.0, 150.0), (0.0, 0.0)]), 73),
+    (Kind.triangle, triangle(), 73),
     (Kind.ellipse, oval(100.0, 50.0), 83),
   )
 

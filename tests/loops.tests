@@ -5,7 +5,7 @@ import math { tau }
 import random { Rng }
 import vectors { vec2 }
 import ./hand {
-  Spot, around, between, ink_of, scaled, shaken, signed_turns, turned, turns, visiting,
+  Spot, around, between, ink_of, scaled, shaken, signed_turns, turned, turns_over, visiting,
 }
 
 // Four loops, like "eeee".
@@ -66,7 +66,7 @@ fn Figure.drawn(self, edit rng: Rng, size: F64) -> List<Sample> {
     :lone_loop => looped_line(size, steps)
     :ring => around(size / 2.0, F64(laps), laps * steps).map(at => at.position())
     :oval => around(size / 2.0, F64(laps), 2 * laps * steps).map(at => vec2(at.x, 2.0 * at.y))
-    :bend => bent_line(size / 2.0, between(edit rng, 0.0, tau / 2.0), steps)
+    :bend => round_bend(size / 2.0, between(edit rng, 0.0, tau / 2.0), steps)
   }
 
   mirror = vec2(1.0, if rng.below(2) == 0 { 1.0 } else { -1.0 })
@@ -75,7 +75,7 @@ fn Figure.drawn(self, edit rng: Rng, size: F64) -> List<Sample> {
 }
 
 // Two straight sides that are joined by an arc.
-fn bent_line(radius: F64, angle: F64, steps: Int) -> List<Spot> {
+fn round_bend(radius: F64, angle: F64, steps: Int) -> List<Spot> {
   List.filled_by(2 * steps, step => {
     along = tau * (F64(step) / F64(steps) - 0.75)
     turn = along.clamp(0.0, angle)
@@ -110,7 +110,7 @@ test "limit: a smaller curve can get a dent or a corner" {
 fn kinked_count(diameter: F64) -> Int {
   List
     .filled_by(100, seed => shaken(visiting(looped_line(diameter, 24)), 0.5, seed))
-    .count(samples => turns(ink_of(samples)).any(turn => turn > 45.0))
+    .count(samples => not turns_over(45.0, ink_of(samples)).is_empty())
 }
 
 test "limit: a jittery pen's loop gets no corner either, unless it's under 10 across" {

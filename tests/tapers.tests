@@ -2,8 +2,8 @@
 import ink { Options, Point, Sample }
 import vectors { vec2 }
 import ./hand {
-  around, box, held, holding, ink_of, offer_for, oval, sample_at, shaken, stroke_of, turned, walk,
-  with_pressure,
+  around, box, held, holding, ink_of, offer_for, oval, sample_at, shaken, stroke_of, triangle,
+  turned, walk, with_pressure,
 }
 
 const tapered = Options { taper: 10.0 }
@@ -131,7 +131,7 @@ test "every kind of offer is the same with any taper" {
     around(60.0, 1.0, 90),
     oval(100.0, 50.0),
     box(200.0, 100.0),
-    walk([(0.0, 0.0), (200.0, 0.0), (60.0, 150.0), (0.0, 0.0)]),
+    triangle(),
   )
 
   samples = shaken(figure, 1.0)

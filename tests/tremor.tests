@@ -2,7 +2,9 @@
 // titles begin with "limit" mark what README.md lists under Limits, so change the two together.
 import ink { Options, Point, Sample }
 import vectors { vec2 }
-import ./hand { holding, ink_of, largest, sample_at, stroke_of, through, turns, with_tremor }
+import ./hand {
+  Turn, holding, ink_of, largest, sample_at, stroke_of, through, turns_over, with_tremor,
+}
 
 // The middle of the ink for a line along the x axis.
 fn trembling_line(height: F64, speed: F64, options: Options = Options {}) -> List<Point> {
@@ -17,8 +19,6 @@ fn wobble_kept(points: [Point], height: F64) -> F64 {
   (2.0 * squares / F64(points.size)).sqrt() / height
 }
 
-fn kinks(points: [Point]) -> Int { turns(points).count(turn => turn > 65.0) }
-
 test "a tremor of up to 2 leaves no kinks in a line's middle, and is smoothed most in a slow one" {
   height = each(0.5, 1.0, 2.0)
   slow = trembling_line(height, 20.0)
@@ -26,62 +26,57 @@ test "a tremor of up to 2 leaves no kinks in a line's middle, and is smoothed mo
   fast = trembling_line(height, 300.0)
   expect wobble_kept(slow, height) < 0.15 and wobble_kept(medium, height) < 0.4
   expect wobble_kept(fast, height) > 0.8
-  expect kinks(slow) == 0 and kinks(medium) == 0 and kinks(fast) == 0
+  expect turns_over(65.0, slow).is_empty()
+    and turns_over(65.0, medium).is_empty()
+    and turns_over(65.0, fast).is_empty()
 }
 
-// Draws a line 400 long, which begins partway through the tremor. Returns how far each turn of over
-// 60° is from the nearer end.
-fn sharp_turns(height: F64, speed: F64, start: Duration) -> List<F64> {
+// The ink for a line 400 long, which begins partway through the tremor.
+fn whole_line(height: F64, speed: F64, start: Duration) -> List<Point> {
   samples = through([(0.0, 0.0), (400.0, 0.0)], speed)
     .map(sample => Sample { ..sample, time: start + sample.time })
 
-  points = ink_of(with_tremor(samples, height))
-  var distances = List<F64>()
-  for at, turn in turns(points) {
-    if turn > 60.0 {
-      distances.push(min(points[at + 1].x, 400.0 - points[at + 1].x).abs())
-    }
-  }
-
-  distances
+  ink_of(with_tremor(samples, height))
 }
 
-fn tremor_starts() -> List<Duration> { List.filled_by(21, at => 251ms * at) }
+// That line's turns of over the limit, for each of 21 starts.
+fn turns_by_start(limit: F64, height: F64, speed: F64) -> List<List<Turn>> {
+  List.filled_by(21, at => turns_over(limit, whole_line(height, speed, 251ms * at)))
+}
 
-fn median_sharp_turns(height: F64, speed: F64) -> Int {
-  counts = tremor_starts().map(start => sharp_turns(height, speed, start).size).sorted()
-  counts[counts.size / 2]
+fn median_count(lines: [List<Turn>]) -> Int {
+  lines.map(line => line.size).sorted()[lines.size / 2]
 }
 
 test "a tremor of 1 leaves no sharp turns, even at a slow line's ends" {
-  speed = each(5.0, 20.0)
-  expect tremor_starts().all(start => sharp_turns(1.0, speed, start).is_empty())
+  expect turns_by_start(60.0, height: 1.0, speed: each(5.0, 20.0)).all(line => line.is_empty())
 }
 
 test "limit: a tremor of 2 leaves a few sharp turns near a slow line's ends" {
-  expect median_sharp_turns(1.4, 20.0) == 0
-  expect 1 <= median_sharp_turns(2.0, 20.0) <= 2
-  distances = tremor_starts().flat_map(start => sharp_turns(2.0, 20.0, start))
-  expect largest(distances) < 3.0
+  expect median_count(turns_by_start(60.0, height: 1.4, speed: 20.0)) == 0
+  lines = turns_by_start(60.0, height: 2.0, speed: 20.0)
+  expect 1 <= median_count(lines) <= 2
+  xs = lines.flat_map(line => line.map(turn => turn.place.x))
+  expect largest(xs.map(x => min(x, 400.0 - x).abs())) < 3.0
 }
 
 test "limit: a wider tremor or a slower line has sharp turns all along" {
-  expect 190 < median_sharp_turns(2.5, 20.0) < 230
-  expect 40 < median_sharp_turns(2.0, 5.0) < 50
+  expect 190 < median_count(turns_by_start(60.0, height: 2.5, speed: 20.0)) < 230
+  expect 40 < median_count(turns_by_start(60.0, height: 2.0, speed: 5.0)) < 50
 }
 
 test "limit: a tremor of 3 is taken for small writing, most of all in a slow line" {
   slow = trembling_line(3.0, 20.0)
-  expect 0.65 < wobble_kept(slow, 3.0) < 0.75 and 150 < kinks(slow) < 200
+  expect 0.65 < wobble_kept(slow, 3.0) < 0.75 and 150 < turns_over(65.0, slow).size < 200
 
   medium = trembling_line(3.0, 100.0)
-  expect 0.45 < wobble_kept(medium, 3.0) < 0.6 and 0 < kinks(medium) < 15
+  expect 0.45 < wobble_kept(medium, 3.0) < 0.6 and 0 < turns_over(65.0, medium).size < 15
 }
 
 test "twice the smoothing steadies a tremor of 3" {
   (speed, most_kept) = each((20.0, 0.05), (100.0, 0.4))
   points = trembling_line(3.0, speed, Options { smoothing: 24.0 })
-  expect wobble_kept(points, 3.0) < most_kept and kinks(points) == 0
+  expect wobble_kept(points, 3.0) < most_kept and turns_over(65.0, points).is_empty()
 }
 
 test "the ink never sways further than the hand" {

@@ -1,6 +1,6 @@
 import ink { Options, Sample, Shape, Triangle }
 import vectors { vec2 }
-import ./hand { around, distance_to_path, offer_for, through, walk }
+import ./hand { around, distance_to_path, offer_for, through, triangle_corners, walk }
 
 fn expect_triangle(samples: [Sample], corners: [(F64, F64); 3]) {
   offer = offer_for(samples) else panic("no offer")
@@ -15,7 +15,7 @@ fn expect_triangle(samples: [Sample], corners: [(F64, F64); 3]) {
 }
 
 test "three sides are a triangle, drawn either way, with an overlap or with a gap" {
-  [a, b, c] = [(0.0, 0.0), (200.0, 0.0), (60.0, 150.0)]
+  [a, b, c] = triangle_corners
   samples = each(
     walk([a, b, c, a]),
     walk([b, a, c, b]),

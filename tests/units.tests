@@ -2,7 +2,7 @@
 // It holds whenever the clock began, too.
 import ink { Length, Options, Point, Sample }
 import ./hand {
-  Move, around, box, oval, scaled, scribble, shaken, stroke_of, through, turned, walk,
+  Move, around, box, oval, scaled, scribble, shaken, stroke_of, through, triangle, turned,
 }
 
 fn defaults_times(factor: F64) -> Options {
@@ -59,7 +59,7 @@ test "tips, corners and shapes are the same in other units" {
     around(60.0, 0.98, 30),
     turned(oval(100.0, 50.0), 30.0),
     turned(box(200.0, 100.0), 2.0),
-    walk([(0.0, 0.0), (200.0, 0.0), (60.0, 150.0), (0.0, 0.0)]),
+    triangle(),
   )
 
   expect_same_when_scaled(shaken(samples, 1.0), each(1.0 / 1024.0, 1024.0))
