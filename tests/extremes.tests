@@ -38,7 +38,11 @@ fn expect_usable_throughout(samples: [Sample], options: Options, now: Duration) 
   expect stroke.finish().last()?.position() == samples.last()?.position()
 }
 
-test "extreme places and times" (jumps: List<Jump>, options: Options?, now: Duration) {
+test "extreme places and times give usable ink" (
+  jumps: List<Jump>,
+  options: Options?,
+  now: Duration,
+) {
   samples = jumps.sorted_by(jump => jump.time).map(jump => Sample {
     x: jump.x.value,
     y: jump.y.value,
@@ -49,6 +53,6 @@ test "extreme places and times" (jumps: List<Jump>, options: Options?, now: Dura
   expect_usable_throughout(samples, options else Options {}, now)
 }
 
-test "any options" (moves: List<Move>, options: Options, now: Duration) {
+test "any options give usable ink" (moves: List<Move>, options: Options, now: Duration) {
   expect_usable_throughout(scribble(moves), options, now)
 }

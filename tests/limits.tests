@@ -89,7 +89,7 @@ test "limit: a figure that's halfway between two kinds flickers between them" {
   }
 }
 
-test "limit: so does an oval that's just long enough to beat a circle" {
+test "limit: an oval that's just long enough to beat a circle flickers between the two" {
   expect changes_in_hold(oval(40.0 * 1.251, 40.0)) > 70
   for ratio in [1.245, 1.255] { expect changes_in_hold(oval(40.0 * ratio, 40.0)) == 0 }
 }

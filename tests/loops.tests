@@ -100,7 +100,7 @@ fn smooth_count(figure: Figure, size: F64) -> Int {
   List.filled_by(100, _ => figure.drawn(edit rng, size)).count(samples => stays_smooth(samples))
 }
 
-test "limit: a smaller curve can get a dent or a corner" {
+test "limit: a curve of 10 across or less can get a dent or a corner" {
   expect Figure.all.map(figure => smooth_count(figure, 10.0)) == [79, 100, 100, 100, 100]
   expect Figure.all.map(figure => smooth_count(figure, 8.0)) == [1, 100, 100, 47, 98]
   expect Figure.all.map(figure => smooth_count(figure, 6.0)) == [0, 42, 26, 46, 91]
@@ -113,6 +113,6 @@ fn kinked_count(diameter: F64) -> Int {
     .count(samples => not turns_over(45.0, ink_of(samples)).is_empty())
 }
 
-test "limit: a jittery pen's loop gets no corner either, unless it's under 10 across" {
+test "limit: a jittery pen's loop gets no corner, unless it's under 10 across" {
   expect [12.0, 10.0, 9.0, 8.0].map(kinked_count) == [0, 0, 3, 7]
 }

@@ -34,7 +34,11 @@ test "any scribble and its ink are near each other" (moves: List<Move>) {
   expect_follows_pen(scribble(moves))
 }
 
-test "they're as near with any options" (moves: List<Move>, options: Options, zoom: i8) {
+test "a scribble and its ink are near each other, with any options" (
+  moves: List<Move>,
+  options: Options,
+  zoom: i8,
+) {
   if moves.is_empty() { return }
   samples = scribble(moves)
   expect_follows_pen(samples, options)

@@ -123,13 +123,13 @@ test "a pause barely changes an offer, wherever it is and however long" (kind: K
   expect_alike(offer_for(in_turn(samples)), offer_for(drawn), 1.0, 0.3)
 }
 
-test "nor does trembling in a hold time that ends in silence" {
+test "trembling in a hold time that ends in silence barely changes an offer" {
   drawn = light(figure(each(Kind.all)))
   hold = shaky_hold(drawn[drawn.size - 1].position(), 1, 2.5)[..each(40..45)]
   expect_alike(offer_for(in_turn(drawn + hold)), offer_for(drawn), 0.5, 0.1)
 }
 
-test "nor does a slow sway" {
+test "a slow sway during a pause barely changes an offer" {
   drawn = light(figure(:circle))
   sway = around(each(3.0, 6.0), 15.0, 1500).map(sample => Sample { ..sample, x: sample.x + 25.0 })
   samples = drawn + shaky_hold(vec2(25.0, 0.0), 1, 0.0) + hard(sway)

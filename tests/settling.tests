@@ -23,7 +23,11 @@ test "batching and frames change nothing" (moves: List<Move>, sizes: List<u8>) {
   expect_batching_ignored(scribble(moves), sizes, Options {})
 }
 
-test "nor do they with a taper" (moves: List<Move>, sizes: List<u8>, taper: u8) {
+test "batching and frames change nothing in a tapered stroke" (
+  moves: List<Move>,
+  sizes: List<u8>,
+  taper: u8,
+) {
   expect_batching_ignored(scribble(moves), sizes, Options { taper: F64(taper) + 0.5 })
 }
 

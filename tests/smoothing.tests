@@ -26,7 +26,7 @@ test "the same wave is smoothed more when it's drawn slowly" {
   expect wobble(ink_of(wavy_line(2000.0, 500us))) > 0.85
 }
 
-test "a jittery pen's wave is smoothed more when it's drawn slowly too" {
+test "a jittery pen's wave is smoothed more when it's drawn slowly" {
   slow = ink_of(shaken(wavy_line(20.0, 1ms), 1.0))
   fast = ink_of(shaken(wavy_line(300.0, 1ms), 1.0))
   expect wobble(slow) < wobble(fast)

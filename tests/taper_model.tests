@@ -102,12 +102,16 @@ test "any scribble is tapered as the model says" (moves: List<Move>, quarters: u
   expect_as_modeled(scribble(moves), (F64(quarters) + 1.0) / 4.0)
 }
 
-test "so it is with any options" (moves: List<Move>, taper: Length, options: Options) {
+test "a scribble is tapered as the model says, with any options" (
+  moves: List<Move>,
+  taper: Length,
+  options: Options,
+) {
   expect_as_modeled(scribble(moves), taper, options)
   expect_as_modeled(scribble(moves), taper)
 }
 
-test "no point settles too soon, wherever the pen lifts" (seed: Int, quarters: u8) {
+test "no tapered point settles too soon, wherever the pen lifts" (seed: Int, quarters: u8) {
   samples = shaken(walk([(0.0, 0.0), (70.0, 0.0), (60.0, 0.0), (60.0, 50.0)]), 2.0, seed)
   for count in 1..=samples.size {
     expect_as_modeled(samples[..count], (F64(quarters) + 1.0) / 4.0)
@@ -125,7 +129,7 @@ test "the end of a vast stroke is tapered as finely as a short one's" {
 }
 
 // A search found these.
-test "short steps between leaps aren't lost in the total" {
+test "short steps between leaps aren't lost in a taper's distances" {
   write = Move { x: 0, y: 0, size: :write, pressure: 0, wait: 0 }
   leap = Move { ..write, size: :leap }
   tremble = Move { ..write, size: :tremble }

@@ -60,7 +60,7 @@ test "limit: a tremor of 2 leaves a few sharp turns near a slow line's ends" {
   expect largest(xs.map(x => min(x, 400.0 - x).abs())) < 3.0
 }
 
-test "limit: a wider tremor or a slower line has sharp turns all along" {
+test "limit: a tremor of 2.5, or of 2 in a very slow line, leaves sharp turns all along" {
   expect 190 < median_count(turns_by_start(60.0, height: 2.5, speed: 20.0)) < 230
   expect 40 < median_count(turns_by_start(60.0, height: 2.0, speed: 5.0)) < 50
 }
@@ -114,7 +114,7 @@ test "an offer comes on time and stays, with a tremor of up to 2" {
   expect offer_changes(each(1.5, 2.0)) == [504ms]
 }
 
-test "limit: with a wider swing the offer comes late, or never" {
+test "limit: with a tremor of 2.5 or more the offer comes late, or never" {
   expect offer_changes(each(2.5, 2.8)) == [704ms]
   expect offer_changes(each(2.9, 3.0)).is_empty()
 }

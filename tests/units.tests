@@ -48,7 +48,7 @@ test "any scribble is the same in other units" (moves: List<Move>) {
   expect_same_when_scaled(scribble(moves), 1.0 / 1024.0)
 }
 
-test "so is its taper" (moves: List<Move>) {
+test "any scribble's taper is the same in other units" (moves: List<Move>) {
   expect_same_when_scaled(scribble(moves), 1.0 / 1024.0, taper: 10.0)
 }
 
