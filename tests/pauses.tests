@@ -91,7 +91,7 @@ test "slow tracing is never a pause" {
   }
 }
 
-// The rule in NOTES.md, worked out slowly from the whole stroke.
+// The rule in README.md and NOTES.md, worked out slowly from the whole stroke.
 fn is_paused_at(now: Duration, samples: [Sample], options: Options) -> Bool {
   for at, spot in reverse samples {
     silence_end = samples.get(at + 1)?.time else max(now, spot.time)
