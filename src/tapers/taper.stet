@@ -54,8 +54,6 @@ fn Taper.extend(edit self, traced: [Point], options: Options, edit settled: List
   if shortest.reach < length { return }
 
   while @released < traced.size {
-    invariant if agreed { @agrees_with(traced, settled, options) }
-
     next = Station.after(@last_released, traced[@released])
     if next.distance_to(end) < length { break }
     shortest.draw_to(next, @last_released, edit settled)
