@@ -17,6 +17,7 @@ pub fn Trace.extend(edit self, later: Trace) {
   @sources.extend(later.sources)
 }
 
+// The tracer's replay uses this to check what `extend` builds, so neither may call the other.
 pub fn Trace.followed_by(self, later: Trace) -> Trace {
   Trace { points: @points + later.points, sources: @sources + later.sources }
 }
